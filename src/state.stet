@@ -1,0 +1,43 @@
+// The stored data, and the rules that every change to it has to follow.
+part access
+
+import server/saved_state { Tx }
+import server/store
+import ./group { Group }
+
+const max_groups_per_account = 50
+
+pub data GroupIndexes { account: store.Index<Text> }
+
+pub GroupIndexes is store.Indexes<Text, Group> {
+  fn add_keys(edit self, _id: Text, group: Group) {
+    for _, player in group.players { @account.add(player.account) }
+  }
+}
+
+// The table is private, so handlers can only reach a group through access.stet.
+pub type State { groups: store.Table<Text, Group, store.InMemory, GroupIndexes> = store.Table() }
+pub State is store.Tables
+
+pub const database = saved_state.Database<State>.new()
+
+pub State is saved_state.Stored {
+  keeps_members = true
+
+  fn rules(before: State, after: State, edit tx: Tx) {
+    State { groups } = after  // A new table won't compile until it's listed here.
+
+    by_a_player = groups.all_changes(before.groups, (_, was, now) => {
+      was?.name_of(tx.user_id) is not none or now?.name_of(tx.user_id) is not none
+    })
+
+    tx.guard_rule("only its players can change a group", by_a_player)
+
+    within_quota = groups.count_by(it => it.account, tx.user_id) <= max_groups_per_account
+    tx.guard_rule(
+      "an account is in at most 50 groups",
+      within_quota,
+      message: "You're in too many groups.",
+    )
+  }
+}
