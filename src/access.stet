@@ -1,5 +1,18 @@
-// Who may see and change a group.
+// Who may see and change a group. To anyone outside it, a group doesn't exist.
 part of state
+
+pub fn State.group_for(self, caller: SignedIn<Text>, id: Str) -> Group {
+  claim succeeds == (@groups.row(id) is some(group) and group.name_of(caller.id) is not none)
+  claim if succeeds { @groups.row(id) is some(group) and identical(result, group) }
+
+  group = error.found(@groups.get(id))
+  _ = error.found(group.name_of(caller.id))
+  group
+}
+
+pub fn State.groups_of(self, caller: SignedIn<Text>) -> List<(Text, Group)> {
+  @groups.all_with_key(it => it.account, caller.id).to_list()
+}
 
 // Returns the new group's id.
 pub fn State.add_group(edit self, edit tx: Tx, take group: Group) -> Text {
@@ -8,8 +21,41 @@ pub fn State.add_group(edit self, edit tx: Tx, take group: Group) -> Text {
   id
 }
 
-// Deletes a closed account's groups. The library calls it as that account.
+// Makes one change as the caller, who has to be in the group. `change` is given their name there.
+pub fn change_group(
+  caller: SignedIn<Text>,
+  request: Request,
+  id: Str,
+  change: fn(edit Group, Name, edit Tx) -> Response fails error.Error,
+) -> Response {
+  database.write(request, caller, (state, tx) => {
+    var group = error.found(state.groups.get(id))
+    me = error.found(group.name_of(tx.user_id))
+    response = change(edit group, me, edit tx)
+    state.save(id, group)
+    response
+  })
+}
+
+// The only way in for someone who isn't in the group yet.
+pub fn State.join_group(edit self, tx: Tx, id: Str, code: Str, name: Name) -> Group {
+  var group = error.found(@groups.get(id))
+  group.join(code, name, tx.user_id, tx.now)
+  @save(id, group)
+  group
+}
+
+// Takes a closed account out of its groups. The library calls it as that account.
 pub fn State.remove_member(edit self, edit tx: Tx, _member_id: Str) {
   State { groups: _ } = self  // A new table won't compile until it's listed here.
-  for id in @groups.all_with_key(it => it.account, tx.user_id).keys() { @groups.remove(id) }
+  for (id, stored) in @groups.all_with_key(it => it.account, tx.user_id).to_list() {
+    var group = copy stored
+    group.remove_player(group.name_of(tx.user_id) else panic("the index lists only its players"))
+    @save(id, group)
+  }
+}
+
+// A group ends when its last player leaves.
+fn State.save(edit self, id: Str, take group: Group) {
+  if group.players.is_empty() { @groups.remove(id) } else { @groups.put(id, group) }
 }

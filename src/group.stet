@@ -1,4 +1,11 @@
 // A group of friends. All that a plan depends on is in this one value, so one change covers it.
+import codec
+import error
+import sha256
+
+pub const max_players = 24
+const max_invitations = 100
+const invitation_lifetime = 24h * 7
 
 // What a player, a game or a campaign is called within its group. Names appear in paths.
 pub type Name = Text
@@ -16,7 +23,8 @@ pub data Player { account: Text }
 pub data Group {
   title: Title,
   host: Name,
-  players: Map<Name, Player>,  // in the order that they joined
+  players: Map<Name, Player>,              // in the order that they joined
+  invitations: Map<Text, Moment> = Map(),  // when each expires, by the hash of its code
 }
 
 pub fn Group.new(title: Title, host: Name, account: Str) -> Group {
@@ -35,4 +43,55 @@ pub fn Group.name_of(self, account: Str) -> Name? {
   }
 
   none
+}
+
+// ## Joining and leaving
+
+fn hash_of(code: Str) -> Text { codec.hex(sha256.sha256(code)) }
+
+fn Group.check_is_host(self, me: Name) {
+  if me != @host {
+    fail error.forbidden("Only the host can do that.", code: "not_host")
+  }
+}
+
+// Returns when the invitation expires.
+pub fn Group.invite(edit self, me: Name, code: Str, now: Moment) -> Moment {
+  @check_is_host(me)
+  @invitations.retain((_, expires) => now < expires)
+  if @invitations.size >= max_invitations {
+    fail error.conflict("The group has {max_invitations} open invitations.", code: "too_many")
+  }
+
+  expires = now + invitation_lifetime
+  @invitations[hash_of(code)] = expires
+  expires
+}
+
+pub fn Group.join(edit self, code: Str, name: Name, account: Str, now: Moment) {
+  expires = error.found(@invitations.swap_remove(hash_of(code)))
+  if now >= expires { fail error.not_found() }
+  if @name_of(account) is not none { fail error.conflict(code: "already_joined") }
+  if @players.has(name) { fail error.conflict(code: "name_taken") }
+  if @players.size >= max_players {
+    fail error.conflict("A group has at most {max_players} players.", code: "too_many")
+  }
+
+  @players[name] = Player { account }
+}
+
+pub fn Group.dismiss(edit self, me: Name, name: Name) {
+  @check_is_host(me)
+  if name == me {
+    fail error.conflict("Leave the group instead.", code: "is_yourself")
+  }
+
+  if not @players.has(name) { fail error.not_found() }
+  @remove_player(name)
+}
+
+pub fn Group.remove_player(edit self, name: Name) {
+  @players.retain((other, _) => other != name)
+  @invitations.clear()  // They may have kept a spare code.
+  if name == @host and not @players.is_empty() { @host = @players.key_at(0) }
 }

@@ -1,27 +1,16 @@
 // These tests run the real server on a simulated network, disk and clock.
-import json
 import server/access_test { Customer }
 import server/request_search
-import server/scenarios { TestClient, anonymous, as_user, day, kill, start, stored_rows, wait }
-
-fn with_server(scenario: fn()) { scenarios.run(main, scenario) }
-
-fn sign_up(name: Str) -> TestClient {
-  as_user(name).with_login(anonymous().post("/join", "name={name}&password={name}+password", :form))
-}
-
-// Returns the new group's path.
-fn make_group(host: TestClient, name: Str) -> Text {
-  made = host.post("/groups", json.object().put("title", "{name}'s").put("my_name", name).finish())
-  "/groups/{made.text_at("id")}"
-}
+import server/scenarios { day, kill, start, wait }
+import ./helpers { friend, make_group, sign_up, with_server }
 
 test "a group survives a crash" with scenarios {
   with_server(() => {
-    _ = make_group(sign_up("ann"), "ann")
+    ann = sign_up("ann")
+    group = make_group(ann, "ann")
     kill()
     start([])
-    expect stored_rows("groups").size == 1
+    expect ann.get(group).text_at("host") == "ann"
   })
 }
 
@@ -37,13 +26,23 @@ test "an old session needs the password to delete the account" with scenarios {
 // The next two tests find each route by themselves, and copy the requests that are sent here.
 fn set_up_customer(name: Str) -> Customer {
   host = sign_up(name)
-  _ = make_group(host, name)
-  Customer { people: [host] }
+  group = make_group(host, name)
+  (leaver, player) = (friend(host, group, "{name}-3"), friend(host, group, "{name}-2"))
+  Customer {
+    people: [host, player],
+    refused: [
+      (player, "POST /groups/:id/invitations"),
+      (player, "DELETE /groups/:id/players/:name"),
+    ],
+    leavers: [(leaver, host.new_request("DELETE", "{group}/players/{name}-3", ""))],
+  }
 }
 
 test "each route keeps groups apart" with scenarios {
   set_time_limit(5m)
-  access_test.run(with_server, set_up_customer)
+
+  // An invitation works for whoever holds its code.
+  access_test.run(with_server, set_up_customer, [:shared_input("POST /groups/:id/players", "code")])
 }
 
 test "no sequence of requests breaks a rule" (seed: request_search.Seed) with scenarios {

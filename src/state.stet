@@ -1,9 +1,11 @@
 // The stored data, and the rules that every change to it has to follow.
 part access
 
+import error
+import server/http { Request, Response, SignedIn }
 import server/saved_state { Tx }
 import server/store
-import ./group { Group }
+import ./group { Group, Name }
 
 const max_groups_per_account = 50
 

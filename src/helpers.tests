@@ -1,0 +1,31 @@
+// What the scenes share. They run the real server on a simulated network, disk and clock.
+import json
+import server/scenarios { Reply, TestClient, anonymous, as_user }
+import ./main
+
+pub fn with_server(scenario: fn()) { scenarios.run(main.main, scenario) }
+
+pub fn sign_up(name: Str) -> TestClient {
+  as_user(name).with_login(anonymous().post("/join", "name={name}&password={name}+password", :form))
+}
+
+// Returns the new group's path.
+pub fn make_group(host: TestClient, name: Str) -> Text {
+  made = host.post("/groups", json.object().put("title", "{name}'s").put("my_name", name).finish())
+  "/groups/{made.text_at("id")}"
+}
+
+pub fn new_code(host: TestClient, group: Str) -> Text {
+  host.post("{group}/invitations", "").text_at("code")
+}
+
+pub fn accept(client: TestClient, group: Str, code: Str, name: Str) -> Reply {
+  client.post("{group}/players", json.object().put("code", code).put("my_name", name).finish())
+}
+
+// Signs someone up, and brings them into the group.
+pub fn friend(host: TestClient, group: Str, name: Str) -> TestClient {
+  client = sign_up(name)
+  expect accept(client, group, new_code(host, group), name).status() == 201
+  client
+}
