@@ -1,4 +1,6 @@
 // A group of friends. All that a plan depends on is in this one value, so one change covers it.
+part games
+
 import codec
 import error
 import sha256
@@ -25,6 +27,7 @@ pub data Group {
   host: Name,
   players: Map<Name, Player>,              // in the order that they joined
   invitations: Map<Text, Moment> = Map(),  // when each expires, by the hash of its code
+  games: Map<Name, Game> = Map(),
 }
 
 pub fn Group.new(title: Title, host: Name, account: Str) -> Group {
@@ -93,5 +96,6 @@ pub fn Group.dismiss(edit self, me: Name, name: Name) {
 pub fn Group.remove_player(edit self, name: Name) {
   @players.retain((other, _) => other != name)
   @invitations.clear()  // They may have kept a spare code.
+  for _, edit game in @games { game.owners.retain(owner => owner != name) }
   if name == @host and not @players.is_empty() { @host = @players.key_at(0) }
 }

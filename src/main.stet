@@ -10,12 +10,14 @@ import server/http
 import server/members
 import server/saved_state
 import ./accounts
+import ./game_routes
 import ./group_routes
 import ./state { database }
 
 fn add_routes(edit router: http.Router<Text>) {
   accounts.add_routes(edit router)
   group_routes.add_routes(edit router)
+  game_routes.add_routes(edit router)
   router.health("/healthz", () => true)
 }
 

@@ -28,8 +28,11 @@ fn set_up_customer(name: Str) -> Customer {
   host = sign_up(name)
   group = make_group(host, name)
   (leaver, player) = (friend(host, group, "{name}-3"), friend(host, group, "{name}-2"))
+  game = "{group}/games/{name}-game"
+  _ = host.put(game, `{"party_sizes":[1,2],"minutes":30}`)
+  for owner in [host, player] { _ = owner.put("{game}/my-copy", "") }
   Customer {
-    people: [host, player],
+    people: [host, player, leaver],
     refused: [
       (player, "POST /groups/:id/invitations"),
       (player, "DELETE /groups/:id/players/:name"),
