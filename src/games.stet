@@ -26,6 +26,10 @@ pub fn Group.put_game(edit self, name: Name, take game: Game) {
 
 pub fn Group.remove_game(edit self, name: Name) {
   if not @games.has(name) { fail error.not_found() }
+  if @campaigns.any((_, campaign) => campaign.game == name) {
+    fail error.conflict("A campaign still plays that game.", code: "has_campaign")
+  }
+
   @games.retain((other, _) => other != name)
 }
 

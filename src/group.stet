@@ -1,5 +1,5 @@
 // A group of friends. All that a plan depends on is in this one value, so one change covers it.
-part games
+part games, campaigns
 
 import codec
 import error
@@ -28,6 +28,7 @@ pub data Group {
   players: Map<Name, Player>,              // in the order that they joined
   invitations: Map<Text, Moment> = Map(),  // when each expires, by the hash of its code
   games: Map<Name, Game> = Map(),
+  campaigns: Map<Name, Campaign> = Map(),
 }
 
 pub fn Group.new(title: Title, host: Name, account: Str) -> Group {
@@ -97,5 +98,7 @@ pub fn Group.remove_player(edit self, name: Name) {
   @players.retain((other, _) => other != name)
   @invitations.clear()  // They may have kept a spare code.
   for _, edit game in @games { game.owners.retain(owner => owner != name) }
+  for _, edit campaign in @campaigns { campaign.drop_regular(name) }
+  @drop_empty_campaigns()
   if name == @host and not @players.is_empty() { @host = @players.key_at(0) }
 }

@@ -10,6 +10,7 @@ import server/http
 import server/members
 import server/saved_state
 import ./accounts
+import ./campaign_routes
 import ./game_routes
 import ./group_routes
 import ./state { database }
@@ -18,6 +19,7 @@ fn add_routes(edit router: http.Router<Text>) {
   accounts.add_routes(edit router)
   group_routes.add_routes(edit router)
   game_routes.add_routes(edit router)
+  campaign_routes.add_routes(edit router)
   router.health("/healthz", () => true)
 }
 

@@ -1,4 +1,5 @@
 // These tests run the real server on a simulated network, disk and clock.
+import json
 import server/access_test { Customer }
 import server/request_search
 import server/scenarios { day, kill, start, wait }
@@ -31,6 +32,12 @@ fn set_up_customer(name: Str) -> Customer {
   game = "{group}/games/{name}-game"
   _ = host.put(game, `{"party_sizes":[1,2],"minutes":30}`)
   for owner in [host, player] { _ = owner.put("{game}/my-copy", "") }
+
+  campaign = "{group}/campaigns/{name}-saga"
+  regulars: List<Text> = [name, "{name}-2"]
+  form = json.object().put("game", "{name}-game").put("minutes", 60).put("regulars", regulars)
+  _ = host.put(campaign, form.finish())
+  _ = host.put("{campaign}/my-permission", `{"until":"2027-03-08T00:00:00Z"}`)
   Customer {
     people: [host, player, leaver],
     refused: [

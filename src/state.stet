@@ -35,6 +35,16 @@ pub State is saved_state.Stored {
 
     tx.guard_rule("only its players can change a group", by_a_player)
 
+    own_permission = groups.all_changes(before.groups, (_, was, now) => {
+      if was is some(earlier) and now is some(later) {
+        respects_regulars(earlier, later, tx.user_id)
+      } else {
+        true
+      }
+    })
+
+    tx.guard_rule("only a regular can give their permission or their place", own_permission)
+
     within_quota = groups.count_by(it => it.account, tx.user_id) <= max_groups_per_account
     tx.guard_rule(
       "an account is in at most 50 groups",
@@ -42,4 +52,17 @@ pub State is saved_state.Stored {
       message: "You're in too many groups.",
     )
   }
+}
+
+// Whether the other players' places and permissions are as they were, in each campaign that goes
+// on.
+fn respects_regulars(was: Group, now: Group, account: Str) -> Bool {
+  now.campaigns.all((name, campaign) => {
+    earlier = was.campaigns.get(name)
+    now.players.all((other, player) => {
+      is_dropped = earlier?.regulars.has(other) == true and not campaign.regulars.has(other)
+      is_same = campaign.permissions.get(other) == earlier?.permissions.get(other)
+      player.account == account or (is_same and not is_dropped)
+    })
+  })
 }

@@ -1,9 +1,19 @@
 // These tests break each rule in `State.rules` on purpose, since the routes never do.
+import ./group { Campaign, Game, Player }
 
-// Returns whether the rules let this account make the edit, in a State that has Ann's group "g".
+// Ann and Bo, who have a campaign. Each one's account is the same as their name.
+fn friends() -> Group {
+  var group = Group.new("Friends", "ann", "ann")
+  group.players["bo"] = Player { account: "bo" }
+  group.games["quest"] = Game { party_sizes: [1, 2], minutes: 60, access: :free }
+  group.campaigns["saga"] = Campaign { game: "quest", minutes: 60, regulars: ["ann", "bo"] }
+  group
+}
+
+// Returns whether the rules let this account make the edit, in a State that has `friends` as "g".
 fn is_allowed(account: Str, make_edit: fn(edit State)) -> Bool {
   var before = State {}
-  before.groups.put("g", Group.new("Friends", "ann", "ann"))
+  before.groups.put("g", friends())
   var after = copy before, tx = saved_state.fake_tx(account, Moment.epoch())
   make_edit(edit after)
   saved_state.run_rules(before, after, edit tx)
@@ -13,6 +23,20 @@ fn is_allowed(account: Str, make_edit: fn(edit State)) -> Bool {
 test "only its players can change a group" {
   expect is_allowed("ann", state => state.groups.remove("g"))
   expect not is_allowed("zed", state => state.groups.remove("g"))
+}
+
+fn may_edit(account: Str, make_edit: fn(edit Group) fails error.Error) -> Bool {
+  var group = friends()
+  make_edit(edit group)
+  is_allowed(account, state => state.groups.put("g", group))
+}
+
+test "only a regular can give their permission or their place" {
+  for account in ["ann", "bo"] {
+    is_bo = account == "bo"
+    expect may_edit(account, group => group.set_permission("bo", "saga", Moment.epoch())) == is_bo
+    expect may_edit(account, group => group.quit_campaign("bo", "saga")) == is_bo
+  }
 }
 
 fn add_groups(edit state: State, count: Int) {
