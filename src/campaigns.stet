@@ -24,7 +24,7 @@ pub fn Group.put_campaign(
 ) {
   error.check(@games.has(game), "The group has no such game.", code: "unknown_game")
   error.check(regulars.all(regular => @players.has(regular)), code: "unknown_player")
-  error.check(Set.of(regulars).size == regulars.size, code: "listed_twice")
+  error.check(has_no_repeats(regulars), code: "listed_twice")
   if edit @campaigns.get(name) is some(campaign) {
     campaign.check_is_regular(me)
     if game != campaign.game {
@@ -76,6 +76,7 @@ pub fn Group.end_campaign(edit self, me: Name, name: Name) {
   @check_is_host(me)
   if not @campaigns.has(name) { fail error.not_found() }
   @campaigns.retain((other, _) => other != name)
+  @drop_stale_wishes()
 }
 
 fn Campaign.drop_regular(edit self, name: Name) {
@@ -85,4 +86,5 @@ fn Campaign.drop_regular(edit self, name: Name) {
 
 fn Group.drop_empty_campaigns(edit self) {
   @campaigns.retain((_, campaign) => not campaign.regulars.is_empty())
+  @drop_stale_wishes()
 }

@@ -31,6 +31,7 @@ pub fn Group.remove_game(edit self, name: Name) {
   }
 
   @games.retain((other, _) => other != name)
+  @drop_stale_wishes()
 }
 
 pub fn Group.set_owned(edit self, me: Name, name: Name, is_owned: Bool) {

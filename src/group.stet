@@ -1,5 +1,5 @@
 // A group of friends. All that a plan depends on is in this one value, so one change covers it.
-part games, campaigns
+part games, campaigns, hours
 
 import codec
 import error
@@ -20,6 +20,12 @@ fn is_name(text: Str) -> Bool {
   1 <= text.size <= 32 and text.bytes.all(byte => byte is 'a'..='z' | '0'..='9' | '-' | '_')
 }
 
+pub fn has_no_repeats(names: [Name]) -> Bool {
+  every i in 0..names.size {
+    every j in 0..i { names[i] != names[j] }
+  }
+}
+
 pub data Player { account: Text }
 
 pub data Group {
@@ -29,6 +35,7 @@ pub data Group {
   invitations: Map<Text, Moment> = Map(),  // when each expires, by the hash of its code
   games: Map<Name, Game> = Map(),
   campaigns: Map<Name, Campaign> = Map(),
+  hours: Map<Name, Hours> = Map(),
 }
 
 pub fn Group.new(title: Title, host: Name, account: Str) -> Group {
@@ -100,5 +107,6 @@ pub fn Group.remove_player(edit self, name: Name) {
   for _, edit game in @games { game.owners.retain(owner => owner != name) }
   for _, edit campaign in @campaigns { campaign.drop_regular(name) }
   @drop_empty_campaigns()
+  @clear_hours(name)
   if name == @host and not @players.is_empty() { @host = @players.key_at(0) }
 }

@@ -29,3 +29,20 @@ pub fn friend(host: TestClient, group: Str, name: Str) -> TestClient {
   expect accept(client, group, new_code(host, group), name).status() == 201
   client
 }
+
+// A time such as "19:30" on the day that a scene begins, which it does at 09:00.
+pub fn at(clock: Str) -> Text { "2027-03-01T{clock}:00.000Z" }
+
+pub fn hours(
+  from: Str,
+  hard_stop: Str,
+  games: List<Text> = [],
+  campaigns: List<Text> = [],
+) -> Text {
+  json.object()
+    .put("from", at(from))
+    .put("hard_stop", at(hard_stop))
+    .put("games", games)
+    .put("campaigns", campaigns)
+    .finish()
+}

@@ -14,12 +14,14 @@ import ./campaign_routes
 import ./game_routes
 import ./group_routes
 import ./state { database }
+import ./tonight_routes
 
 fn add_routes(edit router: http.Router<Text>) {
   accounts.add_routes(edit router)
   group_routes.add_routes(edit router)
   game_routes.add_routes(edit router)
   campaign_routes.add_routes(edit router)
+  tonight_routes.add_routes(edit router)
   router.health("/healthz", () => true)
 }
 

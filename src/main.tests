@@ -3,7 +3,7 @@ import json
 import server/access_test { Customer }
 import server/request_search
 import server/scenarios { day, kill, start, wait }
-import ./helpers { friend, make_group, sign_up, with_server }
+import ./helpers { friend, hours, make_group, sign_up, with_server }
 
 test "a group survives a crash" with scenarios {
   with_server(() => {
@@ -29,15 +29,22 @@ fn set_up_customer(name: Str) -> Customer {
   host = sign_up(name)
   group = make_group(host, name)
   (leaver, player) = (friend(host, group, "{name}-3"), friend(host, group, "{name}-2"))
-  game = "{group}/games/{name}-game"
-  _ = host.put(game, `{"party_sizes":[1,2],"minutes":30}`)
-  for owner in [host, player] { _ = owner.put("{game}/my-copy", "") }
-
-  campaign = "{group}/campaigns/{name}-saga"
+  games: List<Text> = ["{name}-race", "{name}-quest"]
+  campaigns: List<Text> = ["{name}-season", "{name}-saga"]
   regulars: List<Text> = [name, "{name}-2"]
-  form = json.object().put("game", "{name}-game").put("minutes", 60).put("regulars", regulars)
-  _ = host.put(campaign, form.finish())
-  _ = host.put("{campaign}/my-permission", `{"until":"2027-03-08T00:00:00Z"}`)
+  for i, game in games {
+    _ = host.put("{group}/games/{game}", `{"party_sizes":[1,2],"minutes":30}`)
+    for owner in [host, player] { _ = owner.put("{group}/games/{game}/my-copy", "") }
+    campaign = "{group}/campaigns/{campaigns[i]}"
+    form = json.object().put("game", game).put("minutes", 60).put("regulars", regulars)
+    _ = host.put(campaign, form.finish())
+    _ = host.put("{campaign}/my-permission", `{"until":"2027-03-08T00:00:00Z"}`)
+  }
+
+  for client in [host, player] {
+    _ = client.put("{group}/tonight/my-hours", hours("09:00", "12:00", games, campaigns))
+  }
+
   Customer {
     people: [host, player, leaver],
     refused: [

@@ -35,15 +35,15 @@ pub State is saved_state.Stored {
 
     tx.guard_rule("only its players can change a group", by_a_player)
 
-    own_permission = groups.all_changes(before.groups, (_, was, now) => {
-      if was is some(earlier) and now is some(later) {
-        respects_regulars(earlier, later, tx.user_id)
-      } else {
-        true
-      }
-    })
+    tx.guard_rule(
+      "only a regular can give their permission or their place",
+      all_edits(before, after, (was, now) => respects_regulars(was, now, tx.user_id)),
+    )
 
-    tx.guard_rule("only a regular can give their permission or their place", own_permission)
+    tx.guard_rule(
+      "only a player can set their own hours",
+      all_edits(before, after, (was, now) => respects_hours(was, now, tx.user_id)),
+    )
 
     within_quota = groups.count_by(it => it.account, tx.user_id) <= max_groups_per_account
     tx.guard_rule(
@@ -52,6 +52,22 @@ pub State is saved_state.Stored {
       message: "You're in too many groups.",
     )
   }
+}
+
+// Tests each group that's there both before and after a change.
+fn all_edits(before: State, after: State, rule: fn(Group, Group) -> Bool) -> Bool {
+  after.groups.all_changes(before.groups, (_, was, now) => match (was, now) {
+    (some(earlier), some(later)) => rule(earlier, later)
+    else => true
+  })
+}
+
+fn respects_hours(was: Group, now: Group, account: Str) -> Bool {
+  now.hours.all((name, hours) => {
+    earlier = was.hours.get(name)
+    is_same = earlier?.from == hours.from and earlier?.hard_stop == hours.hard_stop
+    is_same or now.players.get(name)?.account == account
+  })
 }
 
 // Whether the other players' places and permissions are as they were, in each campaign that goes

@@ -1,5 +1,5 @@
 // These tests break each rule in `State.rules` on purpose, since the routes never do.
-import ./group { Campaign, Game, Player }
+import ./group { Campaign, Game, Hours, Player }
 
 // Ann and Bo, who have a campaign. Each one's account is the same as their name.
 fn friends() -> Group {
@@ -37,6 +37,12 @@ test "only a regular can give their permission or their place" {
     expect may_edit(account, group => group.set_permission("bo", "saga", Moment.epoch())) == is_bo
     expect may_edit(account, group => group.quit_campaign("bo", "saga")) == is_bo
   }
+}
+
+test "only a player can set their own hours" {
+  hours = Hours { from: Moment.epoch(), hard_stop: Moment.epoch() + 1h }
+  expect may_edit("bo", group => group.hours["bo"] = hours)
+  expect not may_edit("ann", group => group.hours["bo"] = hours)
 }
 
 fn add_groups(edit state: State, count: Int) {

@@ -1,0 +1,43 @@
+import server/scenarios
+import ./helpers { friend, hours, make_group, sign_up, with_server }
+
+with scenarios
+
+test "hours are kept in whole minutes, rounded inward" {
+  with_server(() => {
+    ann = sign_up("ann")
+    tonight = "{make_group(ann, "ann")}/tonight"
+    given = `{"from":"2027-03-01T20:00:10+01:00","hard_stop":"2027-03-01T22:30:50Z"}`
+    expect ann.put("{tonight}/my-hours", given).status() == 204
+    expect ann.get(tonight).text_at("players.0.from") == "2027-03-01T19:01:00.000Z"
+    expect ann.get(tonight).text_at("players.0.hard_stop") == "2027-03-01T22:30:00.000Z"
+    expect ann.delete("{tonight}/my-hours").status() == 204
+    expect ann.get(tonight).int_at("players.size") == 0
+  })
+}
+
+test "hours that make no sense are refused" {
+  with_server(() => {
+    ann = sign_up("ann")
+    path = "{make_group(ann, "ann")}/tonight/my-hours"
+    expect ann.put(path, hours("21:00", "19:00")).text_at("error") == "no_time"
+    expect ann.put(path, hours("07:00", "08:00")).text_at("error") == "in_the_past"
+    expect ann.put(path, hours("19:00", "21:00", ["chess"])).text_at("error") == "unknown_game"
+    distant = `{"from":"9999-12-31T20:00:00Z","hard_stop":"9999-12-31T23:59:59Z"}`
+    expect ann.put(path, distant).text_at("error") == "too_far"
+  })
+}
+
+test "a wish goes with its game, and hours go with their player" {
+  with_server(() => {
+    ann = sign_up("ann")
+    group = make_group(ann, "ann")
+    bo = friend(ann, group, "bo")
+    _ = ann.put("{group}/games/chess", `{"party_sizes":[2],"minutes":20}`)
+    expect bo.put("{group}/tonight/my-hours", hours("19:00", "21:00", ["chess"])).status() == 204
+    _ = ann.delete("{group}/games/chess")
+    expect ann.get("{group}/tonight").json_at("players.0.games") == "[]"
+    _ = bo.delete("{group}/me")
+    expect ann.get("{group}/tonight").int_at("players.size") == 0
+  })
+}
