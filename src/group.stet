@@ -1,5 +1,5 @@
 // A group of friends. All that a plan depends on is in this one value, so one change covers it.
-part games, campaigns, hours
+part games, campaigns, hours, bookings
 
 import codec
 import error
