@@ -31,6 +31,7 @@ pub fn change_group(
   database.write(request, caller, (state, tx) => {
     var group = error.found(state.groups.get(id))
     me = error.found(group.name_of(tx.user_id))
+    evening.catch_up(edit group, tx.now)
     response = change(edit group, me, edit tx)
     state.save(id, group)
     response

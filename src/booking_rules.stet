@@ -16,13 +16,7 @@ pub table Refusal  | reason: Literal {
 
 // Returns the first rule that the booking breaks. This doesn't look at any other booking.
 pub fn refusal(group: Group, booking: Booking) -> Refusal? {
-  claim (result is none)
-    == (has_allowed_size(group, booking.party)
-      and all_have_access(group, booking.party)
-      and has_its_regulars(group, booking)
-      and has_usual_length(group, booking)
-      and is_within_hours(group, booking)
-      and is_wanted(group, booking.party))
+  claim (result is none) == is_allowed(group, booking)
 
   party = booking.party
   game = group.games.get(party.game) else return :unknown_game
@@ -57,6 +51,14 @@ pub fn refusal(group: Group, booking: Booking) -> Refusal? {
   none
 }
 
+// Whether two parties can't play at the same time.
+pub fn compete(one: Party, other: Party) -> Bool {
+  claim result == not are_apart(one, other)
+
+  (one.campaign is not none and one.campaign == other.campaign)
+    or one.players.any(player => other.players.has(player))
+}
+
 fn can_launch(game: Game, players: [Name]) -> Bool {
   match game.access {
     :own_copy => players.all(player => game.owners.has(player))
@@ -84,6 +86,20 @@ fn accepts(hours: Hours, party: Party) -> Bool {
 
 // ## The same rules, for claims
 // These call none of the code above, so that one slip can't change both.
+
+pub spec fn is_allowed(group: Group, booking: Booking) -> Bool {
+  has_allowed_size(group, booking.party)
+    and all_have_access(group, booking.party)
+    and has_its_regulars(group, booking)
+    and has_usual_length(group, booking)
+    and is_within_hours(group, booking)
+    and is_wanted(group, booking.party)
+}
+
+pub spec fn are_apart(one: Party, other: Party) -> Bool {
+  (one.campaign is none or one.campaign != other.campaign)
+    and every player in one.players { not other.players.has(player) }
+}
 
 pub spec fn has_allowed_size(group: Group, party: Party) -> Bool {
   players = party.players

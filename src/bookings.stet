@@ -5,3 +5,21 @@ pub data Party { game: Name, campaign: Name? = none, players: List<Name> }
 
 // It takes the time from `starts` up to `ends`, so another may start just as it ends.
 pub data Booking { party: Party, starts: Moment, ends: Moment }
+
+// A match that has overrun, and hasn't said by how much, is taken to need this much longer.
+const overrun_guess = 5m
+
+// When the players of a match that's under way are expected to be free again.
+pub fn Booking.expected_end(self, now: Moment) -> Moment {
+  claim result >= now and result >= @ends
+  claim if now <= @ends { result == @ends }
+
+  if now <= @ends { @ends } else { now + overrun_guess }
+}
+
+fn Group.drop_from_matches(edit self, name: Name) {
+  for _, edit under_way in @playing { under_way.party.players.retain(player => player != name) }
+  for edit past in @played { past.party.players.retain(player => player != name) }
+  @playing.retain((_, under_way) => not under_way.party.players.is_empty())
+  @played.retain(past => not past.party.players.is_empty())
+}

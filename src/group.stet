@@ -36,6 +36,9 @@ pub data Group {
   games: Map<Name, Game> = Map(),
   campaigns: Map<Name, Campaign> = Map(),
   hours: Map<Name, Hours> = Map(),
+  as_of: Moment = Moment.epoch(),       // the minute that the group was last brought up to
+  playing: Map<Text, Booking> = Map(),  // the matches under way, by id
+  played: List<Booking> = [],
 }
 
 pub fn Group.new(title: Title, host: Name, account: Str) -> Group {
@@ -108,5 +111,6 @@ pub fn Group.remove_player(edit self, name: Name) {
   for _, edit campaign in @campaigns { campaign.drop_regular(name) }
   @drop_empty_campaigns()
   @clear_hours(name)
+  @drop_from_matches(name)
   if name == @host and not @players.is_empty() { @host = @players.key_at(0) }
 }

@@ -1,6 +1,7 @@
 // What the scenes share. They run the real server on a simulated network, disk and clock.
 import json
-import server/scenarios { Reply, TestClient, anonymous, as_user }
+import time
+import server/scenarios { Reply, TestClient, anonymous, as_user, checkpoint, move_clock }
 import ./main
 
 pub fn with_server(scenario: fn()) { scenarios.run(main.main, scenario) }
@@ -45,4 +46,14 @@ pub fn hours(
     .put("games", games)
     .put("campaigns", campaigns)
     .finish()
+}
+
+// Sets the server's clock to a time such as "19:30".
+pub fn set_clock(clock: Str) {
+  wanted = time.parse(at(clock)) else panic("that isn't a time")
+  move_clock(wanted - Moment.from_ms(checkpoint().at))
+}
+
+pub fn party_json(game: Str, players: List<Text>) -> Text {
+  json.object().put("game", game).put("players", players).finish()
 }

@@ -3,7 +3,7 @@ import json
 import server/access_test { Customer }
 import server/request_search
 import server/scenarios { day, kill, start, wait }
-import ./helpers { friend, hours, make_group, sign_up, with_server }
+import ./helpers { at, friend, hours, make_group, party_json, sign_up, with_server }
 
 test "a group survives a crash" with scenarios {
   with_server(() => {
@@ -45,6 +45,13 @@ fn set_up_customer(name: Str) -> Customer {
     _ = client.put("{group}/tonight/my-hours", hours("09:00", "12:00", games, campaigns))
   }
 
+  matches = "{group}/tonight/matches"
+  session =
+    json.object().put("game", games[0]).put("campaign", campaigns[0]).put("players", regulars)
+  started = "{matches}/{host.post(matches, session.finish()).text_at("id")}"
+  _ = host.put("{started}/end", json.object().put("ends", at("10:30")).finish())
+  _ = host.post("{started}/finish", "")
+  _ = player.post(matches, party_json(games[0], ["{name}-2"]))
   Customer {
     people: [host, player, leaver],
     refused: [
@@ -63,5 +70,6 @@ test "each route keeps groups apart" with scenarios {
 }
 
 test "no sequence of requests breaks a rule" (seed: request_search.Seed) with scenarios {
+  set_time_limit(5m)
   request_search.run(with_server, seed, set_up_customer)
 }

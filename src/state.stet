@@ -5,6 +5,7 @@ import error
 import server/http { Request, Response, SignedIn }
 import server/saved_state { Tx }
 import server/store
+import ./evening
 import ./group { Group, Name }
 
 const max_groups_per_account = 50

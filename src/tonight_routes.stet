@@ -1,8 +1,9 @@
 // The routes for tonight: who is free when, and what they play.
 import json { Json }
-import server/http { Request, Response, SignedIn }
+import server/http { Created, Reply, Request, Response, SignedIn }
 import server/verbs { Verbs }
-import ./group { Hours, Name }
+import ./evening
+import ./group { Hours, Name, Party, Players }
 import ./state { change_group, database }
 import ./tonight_view { TonightView }
 
@@ -10,10 +11,18 @@ pub fn add_routes(edit router: http.Router<Text>) {
   router.read("GET /groups/:id/tonight", show)
   router.write("PUT /groups/:id/tonight/my-hours", set_hours)
   router.write("DELETE /groups/:id/tonight/my-hours", clear_hours)
+  router.write("POST /groups/:id/tonight/matches", start_match)
+  router.write("PUT /groups/:id/tonight/matches/:match_id/end", set_end)
+  router.write("POST /groups/:id/tonight/matches/:match_id/finish", finish_match)
 }
 
 fn show(caller: SignedIn<Text>, request: Request, id: Str) -> TonightView {
-  database.read(request, state => tonight_view.of(state.group_for(caller, id)))
+  now = Clock.now()
+  database.read(request, state => {
+    var group = state.group_for(caller, id)
+    evening.catch_up(edit group, now)
+    tonight_view.of(group)
+  })
 }
 
 data HoursForm is Json {
@@ -35,6 +44,40 @@ fn set_hours(caller: SignedIn<Text>, request: Request, id: Str, form: HoursForm)
 fn clear_hours(caller: SignedIn<Text>, request: Request, id: Str) -> Response {
   change_group(caller, request, id, (group, me, _) => {
     group.clear_hours(me)
+    http.empty(204)
+  })
+}
+
+data PartyForm is Json { game: Name, campaign: Name? = none, players: Players }
+data Started is Json { id: Text, starts: Moment, ends: Moment }
+
+fn start_match(caller: SignedIn<Text>, request: Request, id: Str, form: PartyForm) -> Response {
+  change_group(caller, request, id, (group, me, tx) => {
+    PartyForm { game, campaign, players } = form
+    match_id = tx.new_id()
+    booking = evening.start(edit group, me, match_id, Party { game, campaign, players })
+    Created(Started { id: match_id, starts: booking.starts, ends: booking.ends }).respond()
+  })
+}
+
+data NewEnd is Json { ends: Moment }
+
+fn set_end(
+  caller: SignedIn<Text>,
+  request: Request,
+  id: Str,
+  match_id: Str,
+  new: NewEnd,
+) -> Response {
+  change_group(caller, request, id, (group, me, _) => {
+    evening.set_end(edit group, me, match_id, new.ends)
+    http.empty(204)
+  })
+}
+
+fn finish_match(caller: SignedIn<Text>, request: Request, id: Str, match_id: Str) -> Response {
+  change_group(caller, request, id, (group, me, _) => {
+    evening.finish(edit group, me, match_id)
     http.empty(204)
   })
 }

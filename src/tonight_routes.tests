@@ -1,5 +1,5 @@
 import server/scenarios
-import ./helpers { friend, hours, make_group, sign_up, with_server }
+import ./helpers { at, friend, hours, make_group, party_json, set_clock, sign_up, with_server }
 
 with scenarios
 
@@ -39,5 +39,30 @@ test "a wish goes with its game, and hours go with their player" {
     expect ann.get("{group}/tonight").json_at("players.0.games") == "[]"
     _ = bo.delete("{group}/me")
     expect ann.get("{group}/tonight").int_at("players.size") == 0
+  })
+}
+
+test "an overrun past a hard stop is recorded, and says who is kept late" {
+  with_server(() => {
+    ann = sign_up("ann")
+    group = make_group(ann, "ann")
+    (bo, tonight) = (friend(ann, group, "bo"), "{group}/tonight")
+    _ = ann.put("{group}/games/chess", `{"party_sizes":[2],"minutes":30,"access":"free"}`)
+    _ = ann.put("{tonight}/my-hours", hours("19:00", "22:00"))
+    _ = bo.put("{tonight}/my-hours", hours("19:00", "19:40"))
+    pair = party_json("chess", ["ann", "bo"])
+    expect bo.post("{tonight}/matches", pair).text_at("error") == "outside_hours"
+
+    set_clock("19:00")
+    started = "{tonight}/matches/{bo.post("{tonight}/matches", pair).text_at("id")}"
+    expect ann.get(tonight).json_at("playing.0.kept_late") == "[]"
+    expect bo.put("{started}/end", json.object().put("ends", at("18:00")).finish()).status() == 400
+    expect bo.put("{started}/end", json.object().put("ends", at("19:45")).finish()).status() == 204
+    expect ann.get(tonight).json_at("playing.0.kept_late") == `["bo"]`
+
+    set_clock("19:50")
+    expect ann.get(tonight).text_at("playing.0.ends") == at("19:55")
+    expect ann.post("{started}/finish", "").status() == 204
+    expect ann.get(tonight).text_at("played.0.ends") == at("19:50")
   })
 }

@@ -1,6 +1,6 @@
 // What a group's players are shown of tonight.
 import json { Json }
-import ./group { Group, Hours, Name }
+import ./group { Booking, Group, Hours, Name }
 
 pub data PlayerView {
   name: Text,
@@ -11,9 +11,46 @@ pub data PlayerView {
   nothing_else: Bool,
 }
 
-pub data TonightView is Json { players: List<PlayerView> }
+pub data MatchView {
+  id: Text? = none,  // Only a match that's under way has one.
+  game: Text,
+  campaign: Name?,
+  players: List<Name>,
+  starts: Moment,
+  ends: Moment,
+  kept_late: List<Name>? = none,  // those whom a match that's under way keeps past their hours
+}
 
-pub fn of(group: Group) -> TonightView { TonightView { players: group.hours.map(player_view) } }
+pub data TonightView is Json {
+  now: Moment,
+  playing: List<MatchView>,
+  played: List<MatchView>,
+  players: List<PlayerView>,
+}
+
+pub fn of(group: Group) -> TonightView {
+  TonightView {
+    now: group.as_of,
+    playing: group.playing.map((id, under_way) => playing_view(group, id, under_way)),
+    played: group.played.map(match_view),
+    players: group.hours.map(player_view),
+  }
+}
+
+fn match_view(booking: Booking) -> MatchView {
+  Booking { party, starts, ends } = booking
+  MatchView { game: party.game, campaign: party.campaign, players: party.players, starts, ends }
+}
+
+fn playing_view(group: Group, id: Str, under_way: Booking) -> MatchView {
+  ends = under_way.expected_end(group.as_of)
+  kept_late = under_way.party.players.filter(name => {
+    hours = group.hours.get(name) else return true
+    hours.hard_stop < ends
+  })
+
+  MatchView { ..match_view(under_way), id, ends, kept_late }
+}
 
 fn player_view(name: Name, hours: Hours) -> PlayerView {
   Hours { from, hard_stop, games, campaigns, nothing_else } = hours

@@ -1,0 +1,87 @@
+// The evening as it happens: matches start, overrun and finish, and time passes.
+import error
+import ./booking_rules
+import ./group { Booking, Group, Name, Party }
+
+// A match that has overrun for this long, with no word from its players, is taken to be over.
+const longest_silence = 3h
+
+// "Tonight" reaches back this far. Hours and matches that ended earlier are forgotten.
+const memory = 12h
+
+const longest_extension = 12h
+
+// Brings the group up to the present minute. Every read and every change begins with this, so
+// nothing has to run between requests.
+pub fn catch_up(edit group: Group, time: Moment) {
+  now = time.round_down(1m)
+  group.as_of = now
+  for _, under_way in group.playing {
+    if under_way.ends + longest_silence <= now { group.played.push(under_way) }
+  }
+
+  group.playing.retain((_, under_way) => under_way.ends + longest_silence > now)
+  group.played.retain(past => past.ends + memory > now)
+  group.hours.retain((_, hours) => hours.hard_stop + memory > now)
+}
+
+// Starts a match now. It needn't be one that was booked, but it has to follow the same rules.
+pub fn start(edit group: Group, me: Name, id: Str, take party: Party) -> Booking {
+  claim if succeeds {
+    result.party == old party
+      and result.starts == (old group).as_of
+      and booking_rules.is_allowed(old group, result)
+      and every _, other in (old group).playing {
+        booking_rules.are_apart(other.party, result.party)
+      }
+  }
+
+  if not party.players.has(me) { fail not_in_party() }
+  minutes = match party.campaign {
+    some(name) => group.campaigns.get(name)?.minutes else fail refused(:unknown_campaign)
+    none => group.games.get(party.game)?.minutes else fail refused(:unknown_game)
+  }
+
+  booking = Booking { party, starts: group.as_of, ends: group.as_of + 1m * minutes }
+  if booking_rules.refusal(group, booking) is some(refusal) { fail refused(refusal) }
+  if group.playing.any((_, other) => booking_rules.compete(other.party, booking.party)) {
+    fail error.conflict("A player or the campaign is still in another match.", code: "busy")
+  }
+
+  group.playing[id] = booking
+  booking
+}
+
+// Records when a match that's under way is now expected to end, which may be sooner or later.
+pub fn set_end(edit group: Group, me: Name, id: Str, ends: Moment) {
+  check_may_report(group, me, id)
+  error.check(ends > group.as_of, "That time has passed.", code: "in_the_past")
+  error.check(
+    ends <= group.as_of + longest_extension,
+    "That's over 12 hours away.",
+    code: "too_far",
+  )
+  group.playing[id].ends = ends.round_up(1m)
+}
+
+// A match that's finished in the minute that it began was a false start, and leaves no record.
+pub fn finish(edit group: Group, me: Name, id: Str) {
+  check_may_report(group, me, id)
+  finished = Booking { ..group.playing[id], ends: group.as_of }
+  group.playing.retain((other, _) => other != id)
+  if finished.starts < finished.ends { group.played.push(finished) }
+}
+
+// The host may report for a party that has gone to bed without doing so.
+fn check_may_report(group: Group, me: Name, id: Str) {
+  under_way = group.playing.get(id) else fail error.not_found()
+  if me != group.host and not under_way.party.players.has(me) { fail not_in_party() }
+}
+
+fn not_in_party() -> error.Error {
+  error.forbidden("You aren't in that party.", code: "not_in_party")
+}
+
+fn refused(refusal: booking_rules.Refusal) -> error.Error {
+  error.conflict("{refusal.reason}", code: "{refusal}")
+}
