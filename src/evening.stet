@@ -15,6 +15,7 @@ const longest_extension = 12h
 // nothing has to run between requests.
 pub fn catch_up(edit group: Group, time: Moment) {
   now = time.round_down(1m)
+  count_sitting_out(edit group, now)
   group.as_of = now
   for _, under_way in group.playing {
     if under_way.ends + longest_silence <= now { group.played.push(under_way) }
@@ -23,6 +24,40 @@ pub fn catch_up(edit group: Group, time: Moment) {
   group.playing.retain((_, under_way) => under_way.ends + longest_silence > now)
   group.played.retain(past => past.ends + memory > now)
   group.hours.retain((_, hours) => hours.hard_stop + memory > now)
+}
+
+// Counts the time since `as_of`. No match has started or been finished in it, and nobody's hours
+// have changed, so hours that are entered late earn nothing.
+fn count_sitting_out(edit group: Group, now: Moment) {
+  since = group.as_of
+  others_play_until = playing_until(group.playing, since, now, _ => true)
+  for name, edit player in group.players {
+    plays_until = playing_until(group.playing, since, now, party => party.players.has(name))
+    if plays_until > since { player.sat_out.play() }
+    if group.hours.get(name) is some(hours) {
+      sat = min(others_play_until, hours.hard_stop) - max(plays_until, hours.from)
+      if sat > 0s { player.sat_out.sit(sat / 1m) }
+    }
+
+    player.sat_out.fade(since, now)
+  }
+}
+
+// How far from `since` towards `now` any of these parties has played.
+fn playing_until(
+  playing: Map<Text, Booking>,
+  since: Moment,
+  now: Moment,
+  counts: fn(Party) -> Bool,
+) -> Moment {
+  var until = since
+  for _, under_way in playing {
+    if counts(under_way.party) {
+      until = max(until, min(under_way.ends + longest_silence, now))
+    }
+  }
+
+  until
 }
 
 // Starts a match now. It needn't be one that was booked, but it has to follow the same rules.

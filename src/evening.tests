@@ -1,4 +1,5 @@
-import ./samples { add_campaign, add_game, group_of, minute, party }
+import ./samples { add_campaign, add_game, add_player, group_of, minute, party }
+import ./sitting_out { SatOut }
 
 fn friends() -> Group {
   var group = group_of(["ann", "bo", "cy"], 0, 120)
@@ -40,4 +41,41 @@ test "a false start leaves no record, and a match that nobody finishes ends by i
   expect group.playing.is_empty() and group.played.size == 1
   catch_up(edit group, minute(120) + 12h)
   expect group.played.is_empty() and group.hours.is_empty()
+}
+
+fn sat_out(group: Group, name: Name) -> (Int, Int) {
+  SatOut { since_last_match, recently } = group.players[name].sat_out
+  (since_last_match, recently)
+}
+
+test "sitting out is time online without a match, while others have one" {
+  var group = friends()
+  add_player(edit group, "di", 25, 35)
+  catch_up(edit group, minute(10))
+  _ = start(edit group, "ann", "m", party("chess", ["ann", "bo"]))
+  catch_up(edit group, minute(20))
+  catch_up(edit group, minute(50))
+  finish(edit group, "ann", "m")
+  catch_up(edit group, minute(60))
+  expect sat_out(group, "ann") == (0, 0)
+  expect sat_out(group, "cy") == (40, 40)
+  expect sat_out(group, "di") == (10, 10)
+
+  // Playing ends the wait, and the rest fades by the week.
+  _ = start(edit group, "cy", "n", party("chess", ["cy"]))
+  catch_up(edit group, minute(65))
+  finish(edit group, "cy", "n")
+  expect sat_out(group, "cy") == (0, 40) and sat_out(group, "ann") == (5, 5)
+  catch_up(edit group, minute(65) + 24h * 14)
+  expect sat_out(group, "cy") == (0, 10)
+}
+
+test "hours that are entered late, or a clock that's set back, earn nothing" {
+  var group = friends()
+  _ = start(edit group, "ann", "m", party("chess", ["ann"]))
+  catch_up(edit group, minute(20))
+  add_player(edit group, "di", 0, 120)
+  catch_up(edit group, minute(25))
+  catch_up(edit group, minute(15))
+  expect sat_out(group, "di") == (5, 5)
 }

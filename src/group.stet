@@ -4,6 +4,7 @@ part games, campaigns, hours, bookings
 import codec
 import error
 import sha256
+import ./sitting_out { SatOut }
 
 pub const max_players = 24
 const max_invitations = 100
@@ -26,7 +27,7 @@ pub fn has_no_repeats(names: [Name]) -> Bool {
   }
 }
 
-pub data Player { account: Text }
+pub data Player { account: Text, sat_out: SatOut = SatOut {} }
 
 pub data Group {
   title: Title,

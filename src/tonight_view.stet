@@ -1,6 +1,7 @@
 // What a group's players are shown of tonight.
 import json { Json }
 import ./group { Booking, Group, Hours, Name }
+import ./sitting_out { SatOut }
 
 pub data PlayerView {
   name: Text,
@@ -9,6 +10,8 @@ pub data PlayerView {
   games: List<Name>,
   campaigns: List<Name>,
   nothing_else: Bool,
+  minutes_waiting: Int,
+  minutes_sat_out: Int,
 }
 
 pub data MatchView {
@@ -33,7 +36,9 @@ pub fn of(group: Group) -> TonightView {
     now: group.as_of,
     playing: group.playing.map((id, under_way) => playing_view(group, id, under_way)),
     played: group.played.map(match_view),
-    players: group.hours.map(player_view),
+    players: group.hours.map(
+      (name, hours) => player_view(name, hours, group.players[name].sat_out)
+    ),
   }
 }
 
@@ -52,7 +57,16 @@ fn playing_view(group: Group, id: Str, under_way: Booking) -> MatchView {
   MatchView { ..match_view(under_way), id, ends, kept_late }
 }
 
-fn player_view(name: Name, hours: Hours) -> PlayerView {
+fn player_view(name: Name, hours: Hours, sat_out: SatOut) -> PlayerView {
   Hours { from, hard_stop, games, campaigns, nothing_else } = hours
-  PlayerView { name, from, hard_stop, games, campaigns, nothing_else }
+  PlayerView {
+    name,
+    from,
+    hard_stop,
+    games,
+    campaigns,
+    nothing_else,
+    minutes_waiting: sat_out.since_last_match,
+    minutes_sat_out: sat_out.recently,
+  }
 }
