@@ -40,6 +40,7 @@ pub data Group {
   as_of: Moment = Moment.epoch(),       // the minute that the group was last brought up to
   playing: Map<Text, Booking> = Map(),  // the matches under way, by id
   played: List<Booking> = [],
+  plan: List<Booking> = [],  // the rest of the evening, in order
 }
 
 pub fn Group.new(title: Title, host: Name, account: Str) -> Group {
