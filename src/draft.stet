@@ -1,0 +1,241 @@
+// A plan in the making. It moves through the evening in rounds: at each arrival and each end of a
+// match, it forms parties from whoever is free, gives their seats to those with the best right to
+// them, and moves on.
+part of planner
+
+data Status {
+  sat_out: SatOut,
+  free_at: Int = 0,
+  room: Int = 0,  // the longest match that they could start in this round, seated or not
+}
+
+data Draft {
+  statuses: List<Status>,  // by player
+  tried: List<Crew>,       // by offer, those who have played it tonight
+  now: Int = 0,
+  busy_until: Int = 0,      // when the last match that has started ends
+  round: List<Slot> = [],   // the parties that start now, whose seats may still change hands
+  seated: Crew = 0,         // their players
+  booked: List<Slot> = [],  // the earlier rounds
+  is_done: Bool = false,
+}
+
+// A party that could be added to the round.
+data Choice { slot: Slot, size: Int, liking: Int }
+
+fn Draft.new(problem: Problem, group: Group) -> Draft {
+  var draft = Draft {
+    statuses: problem.attendees.map(attendee => Status {
+      sat_out: group.players[attendee.name].sat_out,
+    }),
+    tried: List.filled(problem.offers.size, Crew(0)),
+  }
+
+  for _, under_way in group.playing {
+    ends = (under_way.expected_end(group.as_of) - group.as_of) / 1m
+    draft.occupy(problem.crew(under_way.party.players), ends)
+  }
+
+  for begun in group.played + group.playing.values() {
+    offer = group.games.position(begun.party.game) else continue  // It has been removed since.
+    draft.tried[offer] |= problem.crew(begun.party.players)
+  }
+
+  draft.open_round(problem)
+  draft
+}
+
+fn Draft.finish_greedily(edit self, problem: Problem) {
+  while not @is_done {
+    choices = @choices(problem)
+    ranking = @ranking(problem, choices)
+    @step(problem, choices.max_by(choice => ranking.of(choice))?.slot)
+  }
+}
+
+// Adds a party to the round. With none, it settles a seat, or else moves on to the next round.
+fn Draft.step(edit self, problem: Problem, slot: Slot?) {
+  if slot is some(party) {
+    @round.push(party)
+    @seated |= party.crew
+  } else if not @hand_over_a_seat(problem) {
+    @close_round(problem)
+  }
+}
+
+// ## Forming parties
+
+fn Draft.can_join(self, player: Int, offer: Offer) -> Bool {
+  not includes(@seated, player)
+    and includes(offer.willing, player)
+    and @statuses[player].room >= offer.minutes
+}
+
+fn Draft.liking(self, fan: Fan, offer: Int) -> Int {
+  is_new = fan.liking > unlisted_liking and not includes(@tried[offer], fan.player)
+  fan.liking + if is_new { novelty_liking } else { 0 }
+}
+
+// One party for each game and each of its sizes, from those who like it best.
+fn Draft.choices(self, problem: Problem) -> List<Choice> {
+  var choices = List<Choice>()
+  for index, offer in problem.offers {
+    launcher = offer.fans.first_where(
+      fan => includes(offer.launchers, fan.player) and @can_join(fan.player, offer)
+    ) else continue
+    slot = Slot {
+      offer: index,
+      crew: crew_of(launcher.player),
+      starts: @now,
+      ends: @now + offer.minutes,
+    }
+
+    var choice = Choice { slot, size: 1, liking: @liking(launcher, index) }
+    if offer.party_sizes.has(1) { choices.push(choice) }
+    for fan in offer.fans {
+      if fan.player == launcher.player or not @can_join(fan.player, offer) { continue }
+      choice.slot.crew |= crew_of(fan.player)
+      choice.size += 1
+      choice.liking += @liking(fan, index)
+      if offer.party_sizes.has(choice.size) { choices.push(choice) }
+    }
+  }
+
+  choices
+}
+
+// Judges a choice at a glance, without playing the evening out.
+data Ranking {
+  free: Int,  // how many players are left to seat
+  seatable: List<Int>,  // for each number of players, how many the sizes on offer could seat
+  serves_first_in_line: List<Bool>,  // by offer
+}
+
+fn Draft.ranking(self, problem: Problem, choices: [Choice]) -> Ranking {
+  var free: Crew = 0, sizes = List<Int>()
+  for choice in choices { sizes.push_unique(choice.size) }
+  var first_in_line: Int? = none
+  for player, status in @statuses {
+    if not choices.any(choice => @can_join(player, problem.offers[choice.slot.offer])) { continue }
+    free |= crew_of(player)
+    best = if first_in_line is some(other) { @statuses[other].sat_out } else { SatOut {} }
+    if status.sat_out.outranks(best) { first_in_line = player }
+  }
+
+  var seatable = List.filled(free.count_ones() + 1, 0)
+  for count in 1..seatable.size {
+    for size in sizes {
+      if size <= count {
+        seatable[count] = max(seatable[count], size + seatable[count - size])
+      }
+    }
+  }
+
+  serves_first_in_line =
+    problem.offers.map(offer => first_in_line is some(player) and @can_join(player, offer))
+  Ranking { free: free.count_ones(), seatable, serves_first_in_line }
+}
+
+// Higher is better. So five players become three and two, rather than four and a spare.
+fn Ranking.of(self, choice: Choice) -> (Int, Bool, Int, Int) {
+  seats = choice.size + @seatable[@free - choice.size]
+  (seats, @serves_first_in_line[choice.slot.offer], choice.liking * 100 / choice.size, choice.size)
+}
+
+// ## Settling the seats
+
+// Gives one seat of the round to someone who's left out and has a better right to it. Returns
+// false once there's no such seat. Each time a seat moves up the line, so that can't go on forever.
+fn Draft.hand_over_a_seat(edit self, problem: Problem) -> Bool {
+  for player, status in @statuses {
+    if includes(@seated, player) { continue }
+    (party, holder) = @weakest_seat_for(problem, player) else continue
+    if not status.sat_out.outranks(@statuses[holder].sat_out) { continue }
+    exchange = crew_of(player) | crew_of(holder)
+    @round[party].crew ^= exchange
+    @seated ^= exchange
+    return true
+  }
+
+  false
+}
+
+// Of the seats that this player could take, the one whose holder has the least right to it.
+fn Draft.weakest_seat_for(self, problem: Problem, player: Int) -> (Int, Int)? {
+  var weakest: (Int, Int)? = none
+  for party, slot in @round {
+    offer = problem.offers[slot.offer]
+    if not @can_join(player, offer) { continue }
+    for fan in reverse offer.fans {
+      if not includes(slot.crew, fan.player) { continue }
+      if ((slot.crew ^ crew_of(fan.player) ^ crew_of(player)) & offer.launchers) == 0 { continue }
+      if weakest is some((_, holder))
+          and not @statuses[holder].sat_out.outranks(@statuses[fan.player].sat_out) {
+        continue
+      }
+
+      weakest = (party, fan.player)
+    }
+  }
+
+  weakest
+}
+
+// ## From one round to the next
+
+fn Draft.open_round(edit self, problem: Problem) {
+  for player, edit status in @statuses {
+    attendee = problem.attendees[player]
+    is_free = attendee.from <= @now and status.free_at <= @now
+    status.room = if is_free { attendee.hard_stop - @now } else { 0 }
+  }
+}
+
+fn Draft.close_round(edit self, problem: Problem) {
+  for slot in replace(edit @round, []) { @book(slot) }
+  @seated = 0
+  next = @next_event(problem)
+  if next is some(time) and @booked.size < max_bookings {
+    @pass_time(problem, time)
+    @open_round(problem)
+  } else {
+    @is_done = true
+  }
+}
+
+fn Draft.book(edit self, slot: Slot) {
+  @occupy(slot.crew, slot.ends)
+  @tried[slot.offer] |= slot.crew
+  @booked.push(slot)
+}
+
+fn Draft.occupy(edit self, crew: Crew, until: Int) {
+  @busy_until = max(@busy_until, until)
+  for player, edit status in @statuses {
+    if includes(crew, player) { status.free_at = until }
+  }
+}
+
+// The next time that anyone arrives, leaves or finishes a match.
+fn Draft.next_event(self, problem: Problem) -> Int? {
+  var times: List<Int> = [@busy_until]
+  for player, attendee in problem.attendees {
+    times.extend([attendee.from, attendee.hard_stop, @statuses[player].free_at])
+  }
+
+  times.filter(time => time > @now).min()
+}
+
+// Nothing changes between two events, so each player spends all of this time in the same way.
+fn Draft.pass_time(edit self, problem: Problem, until: Int) {
+  for player, edit status in @statuses {
+    attendee = problem.attendees[player]
+    if status.free_at > @now {
+      status.sat_out.play()
+    } else if @busy_until > @now and attendee.from <= @now < attendee.hard_stop {
+      status.sat_out.sit(until - @now)
+    }
+  }
+
+  @now = until
+}

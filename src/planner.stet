@@ -1,0 +1,18 @@
+// Proposes the rest of the evening. It works from the rules on its own, and plan_rules.stet checks
+// what it proposes. The same group always gets the same plan.
+//
+// In here a player or a game is its position in the Problem, and a time is minutes from `as_of`.
+part problem, draft
+
+import ./group { Booking, Game, Group, Hours, Name, Party, max_players }
+import ./sitting_out { SatOut }
+
+// A plan that gets this long stops there, and grows again as its matches are played.
+pub const max_bookings = 300
+
+pub fn propose(group: Group) -> List<Booking> {
+  problem = Problem.of(group)
+  var draft = Draft.new(problem, group)
+  draft.finish_greedily(problem)
+  draft.booked.map(slot => problem.booking(slot))
+}

@@ -1,0 +1,60 @@
+import ./plan_rules
+import ./samples { add_game, add_player, group_of, minute }
+
+// The plan as lines such as "0 chess: ann bo", which begin with the minute that the match starts.
+fn plan(group: Group) -> List<Text> {
+  var planned = Group { ..group, as_of: minute(0) }
+  planned.plan = propose(planned)
+  expect plan_rules.is_sound(planned)
+  planned.plan.map(booking => {
+    Party { game, campaign, players } = booking.party
+    "{(booking.starts - minute(0)) / 1m} {campaign else game}: {players.join(" ")}"
+  })
+}
+
+const five: List<Name> = ["ann", "bo", "cy", "di", "ed"]
+
+test "with no players, no games or no time, nothing is booked" {
+  var group = group_of(five, 0, 29)
+  expect plan(group).is_empty()
+  add_game(edit group, "heist", [4], 30)
+  expect plan(group).is_empty()
+  expect plan(Group { ..group, hours: Map() }).is_empty()
+}
+
+test "five friends take turns at a four-player game" {
+  var group = group_of(five, 0, 150)
+  add_game(edit group, "heist", [4], 30)
+  lines = plan(group)
+  expect lines.size == 5
+  for name in five { expect lines.count(line => line.contains(name)) == 4 }
+}
+
+test "whoever sat out last time plays first" {
+  var group = group_of(five, 0, 30)
+  add_game(edit group, "heist", [4], 30)
+  for name in ["ann", "cy", "di", "ed"] { group.players[name].sat_out = SatOut { recently: 30 } }
+  expect plan(group) == ["0 heist: ann cy di ed"]
+}
+
+test "the only owner of a shared game keeps their seat" {
+  var group = group_of(["ann", "bo", "cy"], 0, 60)
+  add_game(edit group, "quiz", [2], 30, :one_copy, ["cy"])
+  expect plan(group) == ["0 quiz: ann cy", "30 quiz: bo cy"]
+}
+
+test "a party splits when a fifth arrives, and merges when one leaves" {
+  var group = group_of(five[..4], 0, 90)
+  add_player(edit group, "ed", 30, 60)
+  add_game(edit group, "heist", [4], 30)
+  add_game(edit group, "duel", [2, 3], 30)
+  expect plan(group)
+    == ["0 heist: ann bo cy di", "30 duel: ann bo cy", "30 duel: di ed", "60 heist: ann bo cy di"]
+}
+
+test "each listed game gets a turn, and then the favorite fills the evening" {
+  var group = group_of(["ann", "bo"], 0, 90)
+  for game in ["golf", "chess", "duel"] { add_game(edit group, game, [2], 30) }
+  for _, edit hours in group.hours { hours.games = ["duel", "chess"] }
+  expect plan(group) == ["0 duel: ann bo", "30 chess: ann bo", "60 duel: ann bo"]
+}

@@ -1,0 +1,100 @@
+// What the planner has to work with, arranged so that it's quick to ask about.
+part of planner
+
+// A set of players, with a bit for each.
+type Crew = u32
+
+fn crew_of(player: Int) -> Crew { u32(1) << player }
+fn includes(crew: Crew, player: Int) -> Bool { (crew & crew_of(player)) != 0 }
+
+// How much a player enjoys a minute of a game. They're close together, so that one more player in
+// a party counts for more than someone's favorite.
+const unlisted_liking = 10
+const listed_liking = 13
+const favorite_liking = 15
+const novelty_liking = 3  // added for a listed game, until they've played it tonight
+
+data Attendee { name: Name, from: Int, hard_stop: Int }
+data Fan { player: Int, liking: Int }
+
+// A game, and who could play it.
+data Offer {
+  name: Name,
+  minutes: Int,
+  party_sizes: List<Int>,
+  fans: List<Fan>,  // those who have access and are willing, in the order that they're seated
+  willing: Crew,    // the same players
+  launchers: Crew,  // A party needs one of these.
+}
+
+data Problem { as_of: Moment, attendees: List<Attendee>, offers: List<Offer> }
+
+// A booking, as the planner sees it.
+data Slot { offer: Int, crew: Crew, starts: Int, ends: Int }
+
+fn Problem.of(group: Group) -> Problem {
+  attendees = group.hours.map((name, hours) => Attendee {
+    name,
+    from: (hours.from - group.as_of) / 1m,
+    hard_stop: (hours.hard_stop - group.as_of) / 1m,
+  })
+
+  var problem = Problem { as_of: group.as_of, attendees, offers: [] }
+  for name, game in group.games { problem.offers.push(problem.offer(group, name, game)) }
+
+  // Of two who like a game equally, seat the one with fewer other games to turn to.
+  choices = List.filled_by(
+    attendees.size,
+    player => problem.offers.count(offer => includes(offer.willing, player)),
+  )
+  for edit offer in problem.offers {
+    offer.fans.sort_by(fan => (-fan.liking, choices[fan.player]))
+  }
+
+  problem
+}
+
+fn Problem.offer(self, group: Group, name: Name, game: Game) -> Offer {
+  var fans = List<Fan>(), willing: Crew = 0
+  for player, attendee in @attendees {
+    if game.access == :own_copy and not game.owners.has(attendee.name) { continue }
+    fans.push(Fan { player, liking: liking_for(group.hours[attendee.name], name) else continue })
+    willing |= crew_of(player)
+  }
+
+  launchers = if game.access == :free { @crew(group.hours.keys()) } else { @crew(game.owners) }
+  party_sizes = game.party_sizes.map(size => Int(size))
+  Offer { name, minutes: game.minutes, party_sizes, fans, willing, launchers }
+}
+
+// Returns none if they'd rather sit out.
+fn liking_for(hours: Hours, game: Name) -> Int? {
+  match hours.games.find(game) {
+    some(0) => favorite_liking
+    some(_) => listed_liking
+    none => if hours.nothing_else { none } else { unlisted_liking }
+  }
+}
+
+// This leaves out anyone who has no hours tonight.
+fn Problem.crew(self, names: [Name]) -> Crew {
+  var crew: Crew = 0
+  for player, attendee in @attendees {
+    if names.has(attendee.name) { crew |= crew_of(player) }
+  }
+
+  crew
+}
+
+fn Problem.booking(self, slot: Slot) -> Booking {
+  var players = List<Name>()
+  for player, attendee in @attendees {
+    if includes(slot.crew, player) { players.push(attendee.name) }
+  }
+
+  Booking {
+    party: Party { game: @offers[slot.offer].name, players: players.sorted() },
+    starts: @as_of + 1m * slot.starts,
+    ends: @as_of + 1m * slot.ends,
+  }
+}
