@@ -31,18 +31,20 @@ pub fn change_group(
   database.write(request, caller, (state, tx) => {
     var group = error.found(state.groups.get(id))
     me = error.found(group.name_of(tx.user_id))
-    evening.catch_up(edit group, tx.now)
+    schedule.refresh(edit group, tx.now)
+    before = copy group
     response = change(edit group, me, edit tx)
-    state.save(id, group)
+    state.save(id, before, group)
     response
   })
 }
 
 // The only way in for someone who isn't in the group yet.
 pub fn State.join_group(edit self, tx: Tx, id: Str, code: Str, name: Name) -> Group {
-  var group = error.found(@groups.get(id))
+  before = copy error.found(@groups.get(id))
+  var group = copy before
   group.join(code, name, tx.user_id, tx.now)
-  @save(id, group)
+  @save(id, before, group)
   group
 }
 
@@ -51,12 +53,16 @@ pub fn State.remove_member(edit self, edit tx: Tx, _member_id: Str) {
   State { groups: _ } = self  // A new table won't compile until it's listed here.
   for (id, stored) in @groups.all_with_key(it => it.account, tx.user_id).to_list() {
     var group = copy stored
+    schedule.refresh(edit group, tx.now)
+    before = copy group
     group.remove_player(group.name_of(tx.user_id) else panic("the index lists only its players"))
-    @save(id, group)
+    @save(id, before, group)
   }
 }
 
-// A group ends when its last player leaves.
-fn State.save(edit self, id: Str, take group: Group) {
-  if group.players.is_empty() { @groups.remove(id) } else { @groups.put(id, group) }
+// Saves a changed group, with a plan to match. A group ends when its last player leaves.
+fn State.save(edit self, id: Str, before: Group, take group: Group) {
+  if group.players.is_empty() { return @groups.remove(id) }
+  schedule.revise(edit group, before)
+  @groups.put(id, group)
 }

@@ -1,6 +1,7 @@
 // Parties, and the times that they're booked for.
 part of group
 
+// The players are listed alphabetically, so that equal parties compare as equal.
 pub data Party { game: Name, campaign: Name? = none, players: List<Name> }
 
 // It takes the time from `starts` up to `ends`, so another may start just as it ends.

@@ -11,8 +11,7 @@ const memory = 12h
 
 const longest_extension = 12h
 
-// Brings the group up to the present minute. Every read and every change begins with this, so
-// nothing has to run between requests.
+// Brings all but the plan up to the present minute.
 pub fn catch_up(edit group: Group, time: Moment) {
   now = time.round_down(1m)
   count_sitting_out(edit group, now)
@@ -83,6 +82,7 @@ pub fn start(edit group: Group, me: Name, id: Str, take party: Party) -> Booking
     fail error.conflict("A player or the campaign is still in another match.", code: "busy")
   }
 
+  group.plan.retain(booked => booked != booking)
   group.playing[id] = booking
   booking
 }

@@ -57,3 +57,19 @@ pub fn set_clock(clock: Str) {
 pub fn party_json(game: Str, players: List<Text>) -> Text {
   json.object().put("game", game).put("players", players).finish()
 }
+
+pub data Five { group: Text, tonight: Text, clients: List<TestClient> }
+
+// Ann, Bo, Cy, Di and Ed are free from 19:00 to 21:00, with one game, for four, of 30 minutes.
+pub fn five_friends() -> Five {
+  ann = sign_up("ann")
+  group = make_group(ann, "ann")
+  _ = ann.put("{group}/games/heist", `{"party_sizes":[4],"minutes":30,"access":"free"}`)
+  var clients: List<TestClient> = [ann]
+  for name in ["bo", "cy", "di", "ed"] { clients.push(friend(ann, group, name)) }
+  for client in clients {
+    _ = client.put("{group}/tonight/my-hours", hours("19:00", "21:00"))
+  }
+
+  Five { group, tonight: "{group}/tonight", clients }
+}

@@ -5,8 +5,9 @@ import error
 import server/http { Request, Response, SignedIn }
 import server/saved_state { Tx }
 import server/store
-import ./evening
 import ./group { Group, Name }
+import ./plan_rules
+import ./schedule
 
 const max_groups_per_account = 50
 
@@ -29,6 +30,12 @@ pub State is saved_state.Stored {
 
   fn rules(before: State, after: State, edit tx: Tx) {
     State { groups } = after  // A new table won't compile until it's listed here.
+
+    plans_are_sound = groups.all_changes(before.groups, (_, _, now) => {
+      if now is some(group) { plan_rules.is_sound(group) } else { true }
+    })
+
+    tx.guard_rule("a saved plan follows every rule", plans_are_sound)
 
     by_a_player = groups.all_changes(before.groups, (_, was, now) => {
       was?.name_of(tx.user_id) is not none or now?.name_of(tx.user_id) is not none

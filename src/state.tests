@@ -1,5 +1,5 @@
 // These tests break each rule in `State.rules` on purpose, since the routes never do.
-import ./group { Campaign, Game, Hours, Player }
+import ./group { Booking, Campaign, Game, Hours, Party, Player }
 
 // Ann and Bo, who have a campaign. Each one's account is the same as their name.
 fn friends() -> Group {
@@ -43,6 +43,18 @@ test "only a player can set their own hours" {
   hours = Hours { from: Moment.epoch(), hard_stop: Moment.epoch() + 1h }
   expect may_edit("bo", group => group.hours["bo"] = hours)
   expect not may_edit("ann", group => group.hours["bo"] = hours)
+}
+
+test "a saved plan follows every rule" {
+  party = Party { game: "quest", players: ["ann"] }
+  booking = Booking { party, starts: Moment.epoch(), ends: Moment.epoch() + 1h }
+  for (hard_stop, fits) in [(60m, true), (59m, false)] {
+    hours = Hours { from: Moment.epoch(), hard_stop: Moment.epoch() + hard_stop }
+    expect fits == may_edit("ann", group => {
+      group.hours["ann"] = hours
+      group.plan = [booking]
+    })
+  }
 }
 
 fn add_groups(edit state: State, count: Int) {

@@ -4,6 +4,7 @@ import server/http { Created, Reply, Request, Response, SignedIn }
 import server/verbs { Verbs }
 import ./evening
 import ./group { Hours, Name, Party, Players }
+import ./schedule
 import ./state { change_group, database }
 import ./tonight_view { TonightView }
 
@@ -20,7 +21,7 @@ fn show(caller: SignedIn<Text>, request: Request, id: Str) -> TonightView {
   now = Clock.now()
   database.read(request, state => {
     var group = state.group_for(caller, id)
-    evening.catch_up(edit group, now)
+    schedule.refresh(edit group, now)
     tonight_view.of(group)
   })
 }
@@ -55,7 +56,8 @@ fn start_match(caller: SignedIn<Text>, request: Request, id: Str, form: PartyFor
   change_group(caller, request, id, (group, me, tx) => {
     PartyForm { game, campaign, players } = form
     match_id = tx.new_id()
-    booking = evening.start(edit group, me, match_id, Party { game, campaign, players })
+    booking =
+      evening.start(edit group, me, match_id, Party { game, campaign, players: players.sorted() })
     Created(Started { id: match_id, starts: booking.starts, ends: booking.ends }).respond()
   })
 }

@@ -1,5 +1,7 @@
 import server/scenarios
-import ./helpers { at, friend, hours, make_group, party_json, set_clock, sign_up, with_server }
+import ./helpers {
+  Five, at, five_friends, friend, hours, make_group, party_json, set_clock, sign_up, with_server,
+}
 
 with scenarios
 
@@ -64,5 +66,40 @@ test "an overrun past a hard stop is recorded, and says who is kept late" {
     expect ann.get(tonight).text_at("playing.0.ends") == at("19:55")
     expect ann.post("{started}/finish", "").status() == 204
     expect ann.get(tonight).text_at("played.0.ends") == at("19:50")
+  })
+}
+
+test "an overrun replans the evening, and the fifth friend plays next" {
+  with_server(() => {
+    Five { tonight, clients, .. } = five_friends()
+    ann = clients[0]
+    expect ann.get(tonight).int_at("plan.size") == 4
+
+    set_clock("19:00")
+    four = party_json("heist", ["di", "cy", "bo", "ann"])
+    started = "{tonight}/matches/{ann.post("{tonight}/matches", four).text_at("id")}"
+    _ = ann.put("{started}/end", json.object().put("ends", at("19:50")).finish())
+    told = ann.get(tonight)
+    expect told.int_at("plan.size") == 2 and told.text_at("plan.0.starts") == at("19:50")
+    expect told.json_at("plan.0.players").contains("ed")
+
+    // It runs on without a word, until there's only time for one more.
+    set_clock("20:10")
+    silent = ann.get(tonight)
+    expect silent.int_at("plan.size") == 1 and silent.text_at("plan.0.starts") == at("20:15")
+    expect silent.int_at("players.4.minutes_waiting") == 70
+  })
+}
+
+test "a change of hours, of a game or of the group replans the evening" {
+  with_server(() => {
+    Five { group, tonight, clients } = five_friends()
+    ann = clients[0]
+    _ = clients[4].delete("{group}/me")
+    expect not ann.get(tonight).contains(`"ed"`)
+    _ = clients[3].put("{tonight}/my-hours", hours("19:00", "20:29"))
+    expect ann.get(tonight).int_at("plan.size") == 2
+    _ = ann.put("{group}/games/heist", `{"party_sizes":[4],"minutes":30}`)
+    expect ann.get(tonight).int_at("plan.size") == 0
   })
 }

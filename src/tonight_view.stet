@@ -1,6 +1,7 @@
 // What a group's players are shown of tonight.
 import json { Json }
 import ./group { Booking, Group, Hours, Name }
+import ./planner
 import ./sitting_out { SatOut }
 
 pub data PlayerView {
@@ -27,6 +28,8 @@ pub data MatchView {
 pub data TonightView is Json {
   now: Moment,
   playing: List<MatchView>,
+  plan: List<MatchView>,
+  is_plan_cut_short: Bool,
   played: List<MatchView>,
   players: List<PlayerView>,
 }
@@ -35,6 +38,8 @@ pub fn of(group: Group) -> TonightView {
   TonightView {
     now: group.as_of,
     playing: group.playing.map((id, under_way) => playing_view(group, id, under_way)),
+    plan: group.plan.map(match_view),
+    is_plan_cut_short: group.plan.size >= planner.max_bookings,
     played: group.played.map(match_view),
     players: group.hours.map(
       (name, hours) => player_view(name, hours, group.players[name].sat_out)

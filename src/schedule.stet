@@ -1,0 +1,54 @@
+// Keeps a group's plan in step with its evening. The plan stands for as long as things go as they
+// were booked, and anything else replans the rest.
+import ./evening
+import ./group { Booking, Group }
+import ./plan_rules { has_sound_plan }
+import ./planner
+
+// Brings the group and its plan up to the present minute. Every read and every change begins with
+// this, so an overrun is planned around without anything having to run between requests.
+pub fn refresh(edit group: Group, time: Moment) {
+  claim has_sound_plan(group)
+  claim group.as_of == time.round_down(1m)
+
+  before = copy group
+  evening.catch_up(edit group, time)
+  is_overrunning = before.playing.any((_, under_way) => under_way.ends < group.as_of)
+  if is_overrunning or group.as_of < before.as_of {
+    replan(edit group)
+  } else {
+    revise(edit group, before)
+  }
+}
+
+// Every change ends with this.
+pub fn revise(edit group: Group, before: Group) {
+  claim has_sound_plan(group)
+  claim identical(group, Group { ..old group, plan: group.plan })
+
+  // A booking whose time has passed without its starting makes the plan unsound.
+  if not (goes_as_booked(before, group) and plan_rules.is_sound(group)) { replan(edit group) }
+}
+
+fn replan(edit group: Group) {
+  claim has_sound_plan(group)
+  claim identical(group, Group { ..old group, plan: group.plan })
+
+  group.plan = planner.propose(group)
+  if not plan_rules.is_sound(group) { panic("the planner proposed a plan that breaks a rule") }
+}
+
+// Whether the most that has happened is that a match began or ended just as it was booked.
+fn goes_as_booked(before: Group, after: Group) -> Bool {
+  if before.plan.size >= planner.max_bookings and after.plan != before.plan { return false }
+  before.games == after.games
+    and before.campaigns == after.campaigns
+    and before.hours == after.hours
+    and timeline(before) == timeline(after)
+}
+
+// All of tonight's matches, whatever their stage.
+fn timeline(group: Group) -> List<Booking> {
+  all = group.played + group.playing.values() + group.plan
+  all.sorted_by(booking => (booking.starts, booking.party.players[0][..]))
+}

@@ -1,0 +1,58 @@
+import ./samples { add_game, group_of, minute }
+
+fn five_at_a_heist() -> Group {
+  var group = group_of(["ann", "bo", "cy", "di", "ed"], 0, 90)
+  add_game(edit group, "heist", [4], 30)
+  refresh(edit group, minute(-60))
+  replan(edit group)
+  group
+}
+
+fn start_next(edit group: Group, now: Int) {
+  refresh(edit group, minute(now))
+  before = copy group
+  party = before.plan[0].party
+  _ = evening.start(edit group, party.players[0], "m", party)
+  revise(edit group, before)
+}
+
+fn finish(edit group: Group, now: Int) {
+  refresh(edit group, minute(now))
+  before = copy group
+  evening.finish(edit group, "ann", "m")
+  revise(edit group, before)
+}
+
+fn start_times(group: Group) -> List<Int> {
+  group.plan.map(booking => (booking.starts - minute(0)) / 1m)
+}
+
+test "a plan stands while the evening goes as booked" {
+  var group = five_at_a_heist()
+  group.plan[1].party.players = ["ann", "bo", "cy", "di"]  // The planner wouldn't choose this.
+  booked = copy group.plan
+  for now in [0, 30, 60] {
+    start_next(edit group, now)
+    finish(edit group, now + 30)
+  }
+
+  expect group.played == booked and group.plan.is_empty()
+}
+
+test "a late start or an overrun moves the rest, and drops what no longer fits" {
+  var late = five_at_a_heist(), overrun = five_at_a_heist()
+  expect start_times(late) == [0, 30, 60]
+  refresh(edit late, minute(2))
+  expect start_times(late) == [2, 32]
+
+  start_next(edit overrun, 0)
+  refresh(edit overrun, minute(33))
+  expect start_times(overrun) == [38]
+}
+
+test "an early finish brings the rest forward" {
+  var group = five_at_a_heist()
+  start_next(edit group, 0)
+  finish(edit group, 20)
+  expect start_times(group) == [20, 50]
+}
