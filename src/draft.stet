@@ -13,10 +13,11 @@ data Draft {
   statuses: List<Status>,  // by player
   tried: List<Crew>,       // by offer, those who have played it tonight
   now: Int = 0,
-  busy_until: Int = 0,      // when the last match that has started ends
-  round: List<Slot> = [],   // the parties that start now, whose seats may still change hands
-  seated: Crew = 0,         // their players
-  booked: List<Slot> = [],  // the earlier rounds
+  busy_until: Int = 0,        // when the last match that has started ends
+  round: List<Slot> = [],     // the parties that start now, whose seats may still change hands
+  seated: Crew = 0,           // their players
+  booked: List<Slot> = [],    // the earlier rounds
+  reserved: List<Slot> = [],  // the campaigns' sessions that are still to come
   is_done: Bool = false,
 }
 
@@ -41,9 +42,11 @@ fn Draft.new(problem: Problem, group: Group) -> Draft {
     draft.tried[offer] |= problem.crew(begun.party.players)
   }
 
-  draft.open_round(problem)
   draft
 }
+
+// All that a finished draft books, in order.
+fn Draft.slots(self) -> List<Slot> { @booked + @reserved.sorted_by(slot => slot.starts) }
 
 fn Draft.finish_greedily(edit self, problem: Problem) {
   while not @is_done {
@@ -184,17 +187,24 @@ fn Draft.weakest_seat_for(self, problem: Problem, player: Int) -> (Int, Int)? {
 // ## From one round to the next
 
 fn Draft.open_round(edit self, problem: Problem) {
+  for slot in @reserved.filter(slot => slot.starts == @now) { @book(slot) }
+  @reserved.retain(slot => slot.starts > @now)
   for player, edit status in @statuses {
     attendee = problem.attendees[player]
+    var until = attendee.hard_stop
+    for slot in @reserved {
+      if includes(slot.crew, player) { until = min(until, slot.starts) }
+    }
+
     is_free = attendee.from <= @now and status.free_at <= @now
-    status.room = if is_free { attendee.hard_stop - @now } else { 0 }
+    status.room = if is_free { until - @now } else { 0 }
   }
 }
 
 fn Draft.close_round(edit self, problem: Problem) {
   for slot in replace(edit @round, []) { @book(slot) }
   @seated = 0
-  next = @next_event(problem)
+  next = @event_times(problem).filter(time => time > @now).min()
   if next is some(time) and @booked.size < max_bookings {
     @pass_time(problem, time)
     @open_round(problem)
@@ -216,14 +226,15 @@ fn Draft.occupy(edit self, crew: Crew, until: Int) {
   }
 }
 
-// The next time that anyone arrives, leaves or finishes a match.
-fn Draft.next_event(self, problem: Problem) -> Int? {
-  var times: List<Int> = [@busy_until]
+// When anyone arrives, leaves, finishes a match or starts a reserved session.
+fn Draft.event_times(self, problem: Problem) -> List<Int> {
+  var times = @reserved.map(slot => slot.starts)
+  times.push(@busy_until)
   for player, attendee in problem.attendees {
     times.extend([attendee.from, attendee.hard_stop, @statuses[player].free_at])
   }
 
-  times.filter(time => time > @now).min()
+  times
 }
 
 // Nothing changes between two events, so each player spends all of this time in the same way.

@@ -18,26 +18,32 @@ data GameView {
   party_sizes: PartySizes,
   minutes: Int,
   access: Access,
+  campaigns_only: Bool,
   owners: List<Name>,
 }
 
 data GameList is Json { games: List<GameView> }
 
 fn view(name: Name, game: Game) -> GameView {
-  Game { party_sizes, minutes, access, owners } = game
-  GameView { name, party_sizes, minutes, access, owners }
+  Game { party_sizes, minutes, access, campaigns_only, owners } = game
+  GameView { name, party_sizes, minutes, access, campaigns_only, owners }
 }
 
 fn list(caller: SignedIn<Text>, request: Request, id: Str) -> GameList {
   database.read(request, state => GameList { games: state.group_for(caller, id).games.map(view) })
 }
 
-data GameForm is Json { party_sizes: PartySizes, minutes: Minutes, access: Access = :own_copy }
+data GameForm is Json {
+  party_sizes: PartySizes,
+  minutes: Minutes,
+  access: Access = :own_copy,
+  campaigns_only: Bool = false,
+}
 
 fn put(caller: SignedIn<Text>, request: Request, id: Str, game: Name, form: GameForm) -> Response {
   change_group(caller, request, id, (group, _, _) => {
-    GameForm { party_sizes, minutes, access } = form
-    group.put_game(game, Game { party_sizes, minutes, access })
+    GameForm { party_sizes, minutes, access, campaigns_only } = form
+    group.put_game(game, Game { party_sizes, minutes, access, campaigns_only })
     http.empty(204)
   })
 }

@@ -16,7 +16,7 @@ test "each player says what they own, which outlasts an edit of the game but not
     expect ann.delete("{game}/my-copy").status() == 204
     expect cy.delete("{group}/me").status() == 204
     expect ann.get("{group}/games").json_at("games.0")
-      == `{"name":"rockets","party_sizes":[2,4,6],"minutes":15,"access":"own_copy","owners":["bo"]}`
+      == `{"name":"rockets","party_sizes":[2,4,6],"minutes":15,"access":"own_copy","campaigns_only":false,"owners":["bo"]}`
 
     expect ann.delete(game).status() == 204 and ann.delete(game).status() == 404
   })

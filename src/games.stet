@@ -12,7 +12,13 @@ pub type PartySizes = List<PartySize> where 1 <= it.size <= max_players
 // Who needs a copy. With `one_copy`, an owner in the party shares the game with the rest.
 pub type Access = own_copy | one_copy | free
 
-pub data Game { party_sizes: PartySizes, minutes: Minutes, access: Access, owners: List<Name> = [] }
+pub data Game {
+  party_sizes: PartySizes,
+  minutes: Minutes,
+  access: Access,
+  campaigns_only: Bool = false,  // It's never booked for an ordinary match.
+  owners: List<Name> = [],
+}
 
 // Adds a game, or changes all but who owns it.
 pub fn Group.put_game(edit self, name: Name, take game: Game) {

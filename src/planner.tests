@@ -1,5 +1,5 @@
 import ./plan_rules
-import ./samples { add_game, add_player, group_of, minute }
+import ./samples { add_campaign, add_game, add_player, group_of, minute }
 
 // The plan as lines such as "0 chess: ann bo", which begin with the minute that the match starts.
 fn plan(group: Group) -> List<Text> {
@@ -57,4 +57,41 @@ test "each listed game gets a turn, and then the favorite fills the evening" {
   for game in ["golf", "chess", "duel"] { add_game(edit group, game, [2], 30) }
   for _, edit hours in group.hours { hours.games = ["duel", "chess"] }
   expect plan(group) == ["0 duel: ann bo", "30 chess: ann bo", "60 duel: ann bo"]
+}
+
+// Ann and Bo come at 0 and Cy at 30, and all stay until 120. Ann asks for their campaign.
+fn with_saga() -> Group {
+  var group = group_of(["ann", "bo"], 0, 120)
+  add_player(edit group, "cy", 30, 120)
+  add_game(edit group, "quest", [2, 3], 30)
+  group.games["quest"].campaigns_only = true
+  add_campaign(edit group, "saga", "quest", 60, ["ann", "bo", "cy"])
+  group.hours["ann"].campaigns = ["saga"]
+  group
+}
+
+test "a campaign waits for its last regular, and other matches fit around it" {
+  var group = with_saga()
+  add_game(edit group, "duel", [2], 30)
+  expect plan(group) == ["0 duel: ann bo", "30 saga: ann bo cy", "90 duel: ann bo"]
+}
+
+test "a campaign goes on without a regular only if they permit it and can't make it" {
+  var group = with_saga()
+  group.set_permission("cy", "saga", minute(120))
+  expect plan(group) == ["30 saga: ann bo cy"]
+  group.clear_hours("cy")
+  expect plan(group) == ["0 saga: ann bo"]
+  group.set_permission("cy", "saga", minute(59))
+  expect plan(group).is_empty()
+  group.set_permission("cy", "saga", none)
+  expect plan(group).is_empty()
+}
+
+test "a campaign isn't booked unless it's asked for, or twice in a night" {
+  var unasked = with_saga(), played = with_saga()
+  unasked.hours["ann"].campaigns = []
+  party = Party { game: "quest", campaign: "saga", players: ["ann", "bo", "cy"] }
+  played.played = [Booking { party, starts: minute(-60), ends: minute(0) }]
+  expect plan(unasked).is_empty() and plan(played).is_empty()
 }

@@ -17,7 +17,7 @@ const novelty_liking = 3  // added for a listed game, until they've played it to
 data Attendee { name: Name, from: Int, hard_stop: Int }
 data Fan { player: Int, liking: Int }
 
-// A game, and who could play it.
+// A game, and who could play an ordinary match of it.
 data Offer {
   name: Name,
   minutes: Int,
@@ -27,10 +27,15 @@ data Offer {
   launchers: Crew,  // A party needs one of these.
 }
 
-data Problem { as_of: Moment, attendees: List<Attendee>, offers: List<Offer> }
+data Problem {
+  as_of: Moment,
+  attendees: List<Attendee>,
+  offers: List<Offer> = [],
+  requests: List<Request> = [],
+}
 
 // A booking, as the planner sees it.
-data Slot { offer: Int, crew: Crew, starts: Int, ends: Int }
+data Slot { offer: Int, request: Int? = none, crew: Crew, starts: Int, ends: Int }
 
 fn Problem.of(group: Group) -> Problem {
   attendees = group.hours.map((name, hours) => Attendee {
@@ -39,7 +44,7 @@ fn Problem.of(group: Group) -> Problem {
     hard_stop: (hours.hard_stop - group.as_of) / 1m,
   })
 
-  var problem = Problem { as_of: group.as_of, attendees, offers: [] }
+  var problem = Problem { as_of: group.as_of, attendees }
   for name, game in group.games { problem.offers.push(problem.offer(group, name, game)) }
 
   // Of two who like a game equally, seat the one with fewer other games to turn to.
@@ -51,12 +56,14 @@ fn Problem.of(group: Group) -> Problem {
     offer.fans.sort_by(fan => (-fan.liking, choices[fan.player]))
   }
 
+  problem.requests = problem.requests_in(group)
   problem
 }
 
 fn Problem.offer(self, group: Group, name: Name, game: Game) -> Offer {
   var fans = List<Fan>(), willing: Crew = 0
   for player, attendee in @attendees {
+    if game.campaigns_only { break }
     if game.access == :own_copy and not game.owners.has(attendee.name) { continue }
     fans.push(Fan { player, liking: liking_for(group.hours[attendee.name], name) else continue })
     willing |= crew_of(player)
@@ -93,7 +100,11 @@ fn Problem.booking(self, slot: Slot) -> Booking {
   }
 
   Booking {
-    party: Party { game: @offers[slot.offer].name, players: players.sorted() },
+    party: Party {
+      game: @offers[slot.offer].name,
+      campaign: slot.request.map(index => copy @requests[index].name),
+      players: players.sorted(),
+    },
     starts: @as_of + 1m * slot.starts,
     ends: @as_of + 1m * slot.ends,
   }

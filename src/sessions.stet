@@ -1,0 +1,112 @@
+// Finds a time for each campaign. They're reserved before anything else, since they need particular
+// players together, and the ordinary matches are then fitted around them.
+part of planner
+
+data Regular {
+  player: Int?,         // none if they can't or won't play it tonight
+  excused_until: Int?,  // from their permission
+}
+
+// A campaign that one of its regulars would like to continue tonight.
+data Request { name: Name, offer: Int, minutes: Int, regulars: List<Regular>, keen: Crew }
+
+// Those that the most regulars have asked for come first. A campaign gets one session a night.
+fn Problem.requests_in(self, group: Group) -> List<Request> {
+  begun = group.played + group.playing.values()
+  var requests = List<Request>()
+  for name, campaign in group.campaigns {
+    if begun.any(session => session.party.campaign == name) { continue }
+    keen = @crew(
+      campaign.regulars.filter(regular => group.hours.get(regular)?.campaigns.has(name) == true)
+    )
+    if keen == 0 { continue }
+    offer = group.games.position(campaign.game) else panic("a campaign's game can't be removed")
+    regulars = campaign.regulars.map(regular => Regular {
+      player: if would_play(group, name, regular) { group.hours.position(regular) } else { none },
+      excused_until: campaign.permissions.get(regular).map(until => (until - @as_of) / 1m),
+    })
+
+    requests.push(Request { name, offer, minutes: campaign.minutes, regulars, keen })
+  }
+
+  requests.sort_by(request => -request.keen.count_ones())
+  requests
+}
+
+fn would_play(group: Group, campaign: Name, regular: Name) -> Bool {
+  hours = group.hours.get(regular) else return false
+  game = group.games[group.campaigns[campaign].game]
+  (game.access != :own_copy or game.owners.has(regular))
+    and (hours.campaigns.has(campaign) or not hours.nothing_else)
+}
+
+// Reserves the earliest time for each request from this one on.
+fn Draft.reserve_greedily(edit self, problem: Problem, first: Int) {
+  for request in first..problem.requests.size {
+    if @sessions(problem, request).first() is some(slot) { @reserved.push(slot) }
+  }
+}
+
+// The sessions that would have the most regulars, earliest first. So permission is only used when
+// there's no time that suits its giver too.
+fn Draft.sessions(self, problem: Problem, request: Int) -> List<Slot> {
+  var times = @event_times(problem) + @reserved.map(slot => slot.ends)
+  times.push(@now)
+  times.retain(time => time >= @now)
+  times.sort()
+  times.dedup()
+  slots = times.filter_map(time => @session_at(problem, request, time))
+  most = slots.map(slot => slot.crew.count_ones()).max()
+  slots.filter(slot => slot.crew.count_ones() == most)
+}
+
+fn Draft.session_at(self, problem: Problem, index: Int, starts: Int) -> Slot? {
+  request = problem.requests[index]
+  ends = starts + request.minutes
+  var needed: Crew = 0, spare = List<Int>()
+  for regular in request.regulars {
+    is_excused = regular.excused_until is some(until) and ends <= until
+    if regular.player is some(player) and @is_free(problem, player, starts, ends) {
+      if is_excused { spare.push(player) } else { needed |= crew_of(player) }
+    } else if not is_excused {
+      return none
+    }
+  }
+
+  spare.sort_with((one, other) => @statuses[one].sat_out.outranks(@statuses[other].sat_out))
+  crew = try largest_crew(problem.offers[request.offer], request.keen, needed, spare)
+  Slot { offer: request.offer, request: index, crew, starts, ends }
+}
+
+// Adds as many spare regulars as the game has room for. The party has to have someone who can
+// launch the game, and someone who asked to play it.
+fn largest_crew(offer: Offer, keen: Crew, needed: Crew, spare: [Int]) -> Crew? {
+  var crew = needed
+  if (crew & offer.launchers) == 0 {
+    launchers = spare.filter(player => includes(offer.launchers, player))
+    crew |= crew_of(
+      try (launchers.first_where(player => includes(keen, player)) else launchers.first())
+    )
+  }
+
+  if (crew & keen) == 0 {
+    crew |= crew_of(try spare.first_where(player => includes(keen, player)))
+  }
+
+  available = crew.count_ones() + spare.count(player => not includes(crew, player))
+  size = try offer.party_sizes.filter(allowed => crew.count_ones() <= allowed <= available).max()
+  for player in spare {
+    if crew.count_ones() < size { crew |= crew_of(player) }
+  }
+
+  crew
+}
+
+fn Draft.is_free(self, problem: Problem, player: Int, starts: Int, ends: Int) -> Bool {
+  attendee = problem.attendees[player]
+  max(attendee.from, @statuses[player].free_at) <= starts
+    and ends <= attendee.hard_stop
+    and not @reserved.any(
+      slot => includes(slot.crew, player) and slot.starts < ends and starts < slot.ends
+    )
+}
