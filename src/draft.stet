@@ -18,6 +18,8 @@ data Draft {
   seated: Crew = 0,           // their players
   booked: List<Slot> = [],    // the earlier rounds
   reserved: List<Slot> = [],  // the campaigns' sessions that are still to come
+  enjoyment: Int = 0,         // of the ordinary matches in `booked`
+  work: Int = 0,              // what it has taken to get this far
   is_done: Bool = false,
 }
 
@@ -50,6 +52,7 @@ fn Draft.slots(self) -> List<Slot> { @booked + @reserved.sorted_by(slot => slot.
 
 fn Draft.finish_greedily(edit self, problem: Problem) {
   while not @is_done {
+    @work += (problem.offers.size + 4) * (problem.attendees.size + 4)
     choices = @choices(problem)
     ranking = @ranking(problem, choices)
     @step(problem, choices.max_by(choice => ranking.of(choice))?.slot)
@@ -117,9 +120,10 @@ data Ranking {
 fn Draft.ranking(self, problem: Problem, choices: [Choice]) -> Ranking {
   var free: Crew = 0, sizes = List<Int>()
   for choice in choices { sizes.push_unique(choice.size) }
-  var first_in_line: Int? = none
+  var on_offer = choices.map(choice => choice.slot.offer), first_in_line: Int? = none
+  on_offer.dedup()
   for player, status in @statuses {
-    if not choices.any(choice => @can_join(player, problem.offers[choice.slot.offer])) { continue }
+    if not on_offer.any(offer => @can_join(player, problem.offers[offer])) { continue }
     free |= crew_of(player)
     best = if first_in_line is some(other) { @statuses[other].sat_out } else { SatOut {} }
     if status.sat_out.outranks(best) { first_in_line = player }
@@ -202,7 +206,11 @@ fn Draft.open_round(edit self, problem: Problem) {
 }
 
 fn Draft.close_round(edit self, problem: Problem) {
-  for slot in replace(edit @round, []) { @book(slot) }
+  for slot in replace(edit @round, []) {
+    @enjoyment += @enjoyment_of(problem, slot)
+    @book(slot)
+  }
+
   @seated = 0
   next = @event_times(problem).filter(time => time > @now).min()
   if next is some(time) and @booked.size < max_bookings {

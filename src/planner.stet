@@ -2,7 +2,7 @@
 // what it proposes. The same group always gets the same plan.
 //
 // In here a player or a game is its position in the Problem, and a time is minutes from `as_of`.
-part problem, draft, sessions
+part problem, draft, sessions, lookahead
 
 import ./group { Booking, Game, Group, Hours, Name, Party, max_players }
 import ./sitting_out { SatOut }
@@ -12,9 +12,8 @@ pub const max_bookings = 300
 
 pub fn propose(group: Group) -> List<Booking> {
   problem = Problem.of(group)
-  var draft = Draft.new(problem, group)
-  draft.reserve_greedily(problem, 0)
-  draft.open_round(problem)
-  draft.finish_greedily(problem)
+  var draft = Draft.new(problem, group), search = Search {}
+  search.reserve_sessions(problem, edit draft)
+  search.book_rounds(problem, edit draft)
   draft.slots().map(slot => problem.booking(slot))
 }

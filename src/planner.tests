@@ -95,3 +95,36 @@ test "a campaign isn't booked unless it's asked for, or twice in a night" {
   played.played = [Booking { party, starts: minute(-60), ends: minute(0) }]
   expect plan(unasked).is_empty() and plan(played).is_empty()
 }
+
+test "a pair picks a short game, or waits, so as to merge with two who come soon" {
+  var group = group_of(["ann", "bo"], 0, 135)
+  for name in ["cy", "di"] { add_player(edit group, name, 15, 135) }
+  add_game(edit group, "heist", [4], 60)
+  add_game(edit group, "siege", [2], 90, :own_copy, ["ann", "bo"])
+  heists: List<Text> = ["15 heist: ann bo cy di", "75 heist: ann bo cy di"]
+  expect plan(group) == heists
+  add_game(edit group, "duel", [2], 15, :own_copy, ["ann", "bo"])
+  expect plan(group) == ["0 duel: ann bo"] + heists
+}
+
+test "the game changes for someone who doesn't own the others' favorite" {
+  var group = group_of(five, 0, 120)
+  add_game(edit group, "heist", [4], 30, :own_copy, ["ann", "bo", "cy", "di"])
+  add_game(edit group, "quiz", [4], 30)
+  for name in five[..4] { group.hours[name].games = ["heist"] }
+  lines = plan(group)
+  expect lines.size == 4 and lines.any(line => line.contains("heist"))
+  for i in 1..4 {
+    expect lines[i - 1].contains("ed") or lines[i].contains("ed")
+  }
+}
+
+test "two campaigns that share a regular are put in the order that fits both" {
+  var group = group_of(["ann", "bo"], 0, 120)
+  add_player(edit group, "cy", 0, 60)
+  add_game(edit group, "quest", [2], 30)
+  add_campaign(edit group, "epic", "quest", 60, ["ann", "bo"])
+  add_campaign(edit group, "saga", "quest", 60, ["ann", "cy"])
+  group.hours["ann"].campaigns = ["epic", "saga"]
+  expect plan(group) == ["0 saga: ann cy", "60 epic: ann bo"]
+}

@@ -43,6 +43,7 @@ fn would_play(group: Group, campaign: Name, regular: Name) -> Bool {
 // Reserves the earliest time for each request from this one on.
 fn Draft.reserve_greedily(edit self, problem: Problem, first: Int) {
   for request in first..problem.requests.size {
+    @work += 4 * problem.attendees.size * problem.requests[request].regulars.size
     if @sessions(problem, request).first() is some(slot) { @reserved.push(slot) }
   }
 }
