@@ -1,0 +1,180 @@
+// Plays out random evenings with late starts, overruns and changes of mind, and holds each plan
+// along the way to a slow model of fairness. An unsound plan would panic as it's made.
+import random
+import ./booking_rules { refusal }
+import ./evening
+import ./group { Access, Booking, Group, Name, Party }
+import ./samples { add_campaign, add_game, add_player, group_of, minute }
+import ./schedule
+import ./sitting_out { SatOut }
+
+const names: List<Name> = ["ann", "bo", "cy", "di", "ed", "flo"]
+const games: List<Name> = ["duel", "heist", "quiz"]
+const campaigns: List<Name> = ["epic", "saga"]
+
+fn some_of(edit rng: random.Rng, all: [Name], percent: Int) -> List<Name> {
+  var chosen = all.filter(_ => rng.below(100) < percent)
+  rng.shuffle(edit chosen)
+  chosen
+}
+
+fn enter_hours(edit rng: random.Rng, edit group: Group, name: Name) {
+  from = 10 * rng.below(7) - 10
+  group.hours[name].from = minute(from)
+  group.hours[name].hard_stop = minute(from + 30 + 10 * rng.below(12))
+  group.hours[name].games = some_of(edit rng, games, 40)
+  group.hours[name].campaigns = some_of(edit rng, campaigns, 20)
+  group.hours[name].nothing_else = rng.below(8) == 0
+}
+
+fn random_group(edit rng: random.Rng) -> Group {
+  var group = group_of(names, 0, 0)
+  for game in games {
+    size = 1 + rng.below(4)
+    access = Access.all[rng.below(3)]
+    add_game(
+      edit group,
+      game,
+      [size, size + rng.below(3)],
+      15 + 5 * rng.below(7),
+      access,
+      some_of(edit rng, names, 70),
+    )
+  }
+
+  for campaign in campaigns {
+    regulars = some_of(edit rng, names, 45)
+    add_campaign(edit group, campaign, games[rng.below(3)], 45, regulars)
+    for regular in some_of(edit rng, regulars, 40) {
+      group.set_permission(regular, campaign, minute(rng.below(240)))
+    }
+  }
+
+  for name in names {
+    enter_hours(edit rng, edit group, name)
+    waited = 20 * rng.below(2)
+    group.players[name].sat_out = SatOut {
+      since_last_match: waited,
+      recently: waited + 20 * rng.below(3),
+    }
+  }
+
+  group
+}
+
+// ## The model
+
+// The matches under way, as they're expected to end, and then the plan.
+fn matches_ahead(group: Group) -> List<Booking> {
+  group.playing.map((_, it) => Booking { ..it, ends: it.expected_end(group.as_of) }) + group.plan
+}
+
+fn is_busy(matches: [Booking], name: Name, time: Moment) -> Bool {
+  matches.any(it => it.starts <= time < it.ends and it.party.players.has(name))
+}
+
+// How long they'll have sat out by this time, since their last match and in all.
+fn sat_out_by(group: Group, matches: [Booking], name: Name, time: Moment) -> (Int, Int) {
+  var streak = Int(group.players[name].sat_out.since_last_match)
+  var total = Int(group.players[name].sat_out.recently), now = group.as_of
+  while now < time {
+    is_online = group.hours[name].from <= now < group.hours[name].hard_stop
+    if is_busy(matches, name, now) {
+      streak = 0
+    } else if is_online and matches.any(it => it.starts <= now < it.ends) {
+      (streak, total) = (streak + 1, total + 1)
+    }
+
+    now += 1m
+  }
+
+  (streak, total)
+}
+
+fn expect_fair_seats(group: Group) {
+  matches = matches_ahead(group)
+  for booking in group.plan.filter(it => it.party.campaign is none) {
+    for name in names {
+      has_session = group.plan.any(it => {
+        it.party.campaign is not none
+          and it.party.players.has(name)
+          and booking.starts < it.starts < booking.ends
+      })
+
+      if has_session or is_busy(matches, name, booking.starts) { continue }
+      for seat, holder in booking.party.players {
+        var instead = copy booking
+        instead.party.players[seat] = name
+        if refusal(group, instead) is not none { continue }
+        expect sat_out_by(group, matches, name, booking.starts)
+          <= sat_out_by(group, matches, holder, booking.starts)
+      }
+    }
+  }
+}
+
+// An empty plan is sound and fair, so try every party to see that none was possible.
+fn expect_nothing_possible(group: Group) {
+  matches = matches_ahead(group)
+  times = [group.as_of] + matches.map(it => it.ends) + group.hours.map((_, hours) => hours.from)
+  for subset in 1..64 {
+    var players = List<Name>()
+    for i, name in names {
+      if ((subset >> i) & 1) == 1 { players.push(name) }
+    }
+
+    for starts in times {
+      if starts < group.as_of or players.any(name => is_busy(matches, name, starts)) { continue }
+      for game, rules in group.games {
+        ends = starts + 1m * rules.minutes
+        expect refusal(group, Booking { party: Party { game, players }, starts, ends }) is not none
+      }
+
+      for name, campaign in group.campaigns {
+        if (group.played + matches).any(it => it.party.campaign == name) { continue }
+        if not players.any(player => group.hours[player].campaigns.has(name)) { continue }
+        party = Party { game: campaign.game, campaign: name, players }
+        expect refusal(group, Booking { party, starts, ends: starts + 1m * campaign.minutes })
+          is not none
+      }
+    }
+  }
+}
+
+// ## An evening
+
+fn act(edit rng: random.Rng, edit group: Group, id: Text) {
+  if rng.below(10) == 0 {
+    return enter_hours(edit rng, edit group, names[rng.below(names.size)])
+  }
+
+  for key, under_way in copy group.playing {
+    if under_way.ends > group.as_of + 5m { continue }
+    if rng.below(3) > 0 { return evening.finish(edit group, "ann", key) }
+    return evening.set_end(edit group, "ann", key, group.as_of + 10m)
+  }
+
+  next = copy (group.plan.first() else return)
+  is_ready = not group.playing.any((_, it) => booking_rules.compete(it.party, next.party))
+  if next.starts == group.as_of and is_ready {
+    // What's booked can start.
+    _ = evening.start(edit group, next.party.players[0], id, next.party)
+  }
+}
+
+test "every plan of an evening is sound and fair, and books a match if one is possible" (
+  seed: u32,
+) {
+  set_time_limit(120s)
+  var rng = random.new(seed), now = 0
+  var group = random_group(edit rng)
+  for step in 0..40 {
+    now += 5 * rng.below(3)
+    schedule.refresh(edit group, minute(now))
+    before = if step == 0 { Group { ..group, hours: Map() } } else { copy group }
+    act(edit rng, edit group, "{step}")
+    schedule.revise(edit group, before)
+    expect_fair_seats(group)
+    if group.plan.is_empty() { expect_nothing_possible(group) }
+  }
+}
