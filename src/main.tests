@@ -1,17 +1,66 @@
 // These tests run the real server on a simulated network, disk and clock.
 import json
+import tasks
 import server/access_test { Customer }
 import server/request_search
-import server/scenarios { day, kill, start, wait }
-import ./helpers { at, friend, hours, make_group, party_json, sign_up, with_server }
+import server/scenarios { day, move_clock, power_loss, start, wait }
+import ./helpers {
+  Five, at, five_friends, set_clock, friend, hours, make_group, party_json, sign_up, with_server,
+}
 
-test "a group survives a crash" with scenarios {
+const first_four = `{"game":"heist","players":["ann","bo","cy","di"]}`
+
+test "a plan, and the time that someone sat out, survive a power loss" with scenarios {
   with_server(() => {
-    ann = sign_up("ann")
-    group = make_group(ann, "ann")
-    kill()
+    Five { tonight, clients, .. } = five_friends()
+    ann = clients[0]
+    set_clock("19:00")
+    started = ann.post("{tonight}/matches", first_four).text_at("id")
+    set_clock("19:30")
+    _ = ann.post("{tonight}/matches/{started}/finish", "")
+    before = ann.get(tonight)
+    power_loss()
     start([])
-    expect ann.get(group).text_at("host") == "ann"
+    expect ann.get(tonight).body == before.body
+
+    // The next evening, Ed still goes first.
+    move_clock(day)
+    next_day = `{"from":"2027-03-02T20:00:00Z","hard_stop":"2027-03-02T20:30:00Z"}`
+    for client in clients { _ = client.put("{tonight}/my-hours", next_day) }
+    expect ann.get(tonight).json_at("plan.0.players").contains("ed")
+  })
+}
+
+test "when several start matches with the same players at once, only one begins" with scenarios {
+  with_server(() => {
+    Five { tonight, clients, .. } = five_friends()
+    set_clock("19:00")
+    parties = [first_four, first_four, `{"game":"heist","players":["bo","cy","di","ed"]}`]
+    statuses = simulate(only: [], () => {
+      tasks.map_index(3, i => clients[i].post("{tonight}/matches", parties[i]).status())
+    })
+
+    expect statuses.sorted() == [201, 409, 409]
+    expect clients[0].get(tonight).int_at("playing.size") == 1
+  })
+}
+
+test "whatever fails, a hard stop that was acknowledged is kept, and planned for" with scenarios {
+  set_time_limit(120s)
+  with_server(() => {
+    Five { tonight, clients, .. } = five_friends()
+    replies = simulate(() => {
+      tasks.map_index(2, i => clients[i].put("{tonight}/my-hours", hours("19:00", "20:00")))
+    })
+
+    shown = clients[0].get(tonight)
+    is_early = [0, 1].map(i => shown.text_at("players.{i}.hard_stop") == at("20:00"))
+    for i, reply in replies {
+      if reply.end is :status(204) { expect is_early[i] }
+    }
+
+    // Once two of the five have gone, there's no party of four.
+    expect shown.int_at("plan.size") == if is_early.has(false) { 4 } else { 2 }
   })
 }
 

@@ -35,7 +35,8 @@ pub State is saved_state.Stored {
       if now is some(group) { plan_rules.is_sound(group) } else { true }
     })
 
-    tx.guard_rule("a saved plan follows every rule", plans_are_sound)
+    kept_plans_are_sound = tx.keeps_rule("a saved plan follows every rule", plans_are_sound)
+    proved require kept_plans_are_sound
 
     by_a_player = groups.all_changes(before.groups, (_, was, now) => {
       was?.name_of(tx.user_id) is not none or now?.name_of(tx.user_id) is not none
