@@ -5,7 +5,7 @@ part of planner
 
 // Looking ahead stops after this much work, counted as one for each player and game that's looked
 // at, and the rest is planned greedily. Other groups' changes wait while a plan is made.
-const max_work = 3_000_000
+const max_work = 1_500_000
 
 const shortlist_size = 10
 

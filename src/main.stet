@@ -18,10 +18,15 @@ import ./tonight_routes
 
 fn add_routes(edit router: http.Router<Text>) {
   accounts.add_routes(edit router)
-  group_routes.add_routes(edit router)
-  game_routes.add_routes(edit router)
-  campaign_routes.add_routes(edit router)
-  tonight_routes.add_routes(edit router)
+
+  // Any of these may replan twice, which for the largest group takes a quarter of a second.
+  router.with(http.Options { cpu: 1s }, planning => {
+    group_routes.add_routes(edit planning)
+    game_routes.add_routes(edit planning)
+    campaign_routes.add_routes(edit planning)
+    tonight_routes.add_routes(edit planning)
+  })
+
   router.health("/healthz", () => true)
 }
 
@@ -35,7 +40,7 @@ fn main() {
   host = settings.host("HOST") else "127.0.0.1"
   port = settings.port("PORT") else 8080
 
-  http_config = http.Config { max_body: 65_536, logged_params: ["id"] }
+  http_config = http.Config { max_body: 65_536, logged_params: ["id"], calls_per_tenant: 8 }
 
   // Check the settings first, since opening the data may upgrade it, and that can't be undone.
   http_config.validate(host)

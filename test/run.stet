@@ -1,13 +1,23 @@
-// Tries the built server, with real sockets and files.
+// Runs the largest group that the limits allow through the built server: 24 players, 100 games of
+// every party size, 20 campaigns and 23 hours.
+//
+// This runs in an empty folder, with the program's path in PROGRAM, a free port in PORT, and its
+// address in URL.
 import exec
 import json { Json }
 import settings
 import unix
 import web
 
-data Login is Json { name: Text, password: Text }
+const player_count = 24
+const game_count = 100
+const campaign_count = 20
+
 data Joined is Json { token: Text }
 data Made is Json { id: Text }
+data Invitation is Json { code: Text }
+data Booked is Json { game: Text, campaign: Text?, players: List<Text> }
+data Tonight is Json { plan: List<Booked>, playing: List<Booked>, is_plan_cut_short: Bool }
 
 // Starts the server, and waits until it says that it's ready.
 fn start() -> exec.Child {
@@ -18,13 +28,89 @@ fn start() -> exec.Child {
   server
 }
 
-fn main() {
+// Names of the greatest length, which differ only at their ends.
+fn names(kind: Str, count: Int) -> List<Text> {
+  List.filled_by(count, i => "{kind}{i.zero_pad(32 - kind.size)}")
+}
+
+fn sign_up(name: Str) -> web.Client {
   url = settings.url("URL") else panic("URL isn't set")
-  var api = web.Client { site: web.site(url) }, server = start()
-  login = Login { name: "ann", password: "a long password" }
-  token = api.post_json<Joined>("/join", json.encode(login)).token
-  api.auth = web.bearer_from_secret(copy token, url)
-  _ = api.post_json<Made>("/groups", `{"title":"Friends","my_name":"ann"}`)
+  var api = web.Client { site: web.site(url) }
+  login = json.object().put("name", name).put("password", "a long password").finish()
+  api.auth = web.bearer_from_secret(api.post_json<Joined>("/join", login).token, url)
+  api
+}
+
+// Each of these replans the evening, while every other change waits.
+fn put(api: web.Client, path: Url, body: Str) {
+  began = Clock.monotonic()
+  _ = api.request(path, web.Request { method: "PUT", body: :bytes("application/json", body.bytes) })
+  if Clock.monotonic() - began > 5s { panic("a change took over five seconds") }
+}
+
+// Returns the group's id.
+fn make_group(players: [Text], clients: [web.Client]) -> Text {
+  form = json.object().put("title", "Everyone").put("my_name", players[0]).finish()
+  id = clients[0].post_json<Made>("/groups", form).id
+  for i in 1..players.size {
+    code = clients[0].post_json<Invitation>("/groups/{id}/invitations", `{}`).code
+    joining = json.object().put("code", code).put("my_name", players[i]).finish()
+    _ = clients[i].post_json<Made>("/groups/{id}/players", joining)
+  }
+
+  id
+}
+
+fn add_games(host: web.Client, id: Str, games: [Text], sizes: List<Int>) {
+  for i, game in games {
+    form = json.object().put("party_sizes", sizes).put("minutes", 5 + i % 7).put("access", "free")
+    put(host, "/groups/{id}/games/{game}", form.finish())
+  }
+}
+
+fn main() {
+  var server = start()
+  (players, games) = (names("player", player_count), names("game", game_count))
+  campaigns = names("campaign", campaign_count)
+  clients = players.map(sign_up)
+  (host, id) = (clients[0], make_group(players, clients))
+  add_games(host, id, games, List.filled_by(player_count, i => i + 1))
+  for i, campaign in campaigns {
+    form = json.object().put("game", games[i]).put("minutes", 30).put("regulars", players)
+    put(host, "/groups/{id}/campaigns/{campaign}", form.finish())
+  }
+
+  now = Clock.now()
+  began = Clock.monotonic()
+  for i, client in clients {
+    hours = json.object()
+      .put("from", "{now + 7m * i - 5m}")
+      .put("hard_stop", "{now + 23h - 3m * i}")
+      .put("games", games[i..] + games[..i])
+      .put("campaigns", campaigns)
+    put(client, "/groups/{id}/tonight/my-hours", hours.finish())
+  }
+
+  Console.print("a replan took {(Clock.monotonic() - began) / player_count} on average")
+
+  tonight = host.get_json<Tonight>("/groups/{id}/tonight")
+  if tonight.plan.count(booked => booked.campaign is not none) != campaign_count {
+    panic("a campaign wasn't booked")
+  }
+
+  // With only games for one, there are thousands of matches to book.
+  add_games(host, id, games, [1])
+  longest = host.get_json<Tonight>("/groups/{id}/tonight")
+  if not longest.is_plan_cut_short { panic("the plan isn't as long as a plan can be") }
+  first = longest.plan[0]
+  _ = host.post_json<Made>("/groups/{id}/tonight/matches", json.encode(first))
+
+  // The match is really on the disk.
+  _ = exec.stop(server, :kill, 0s)
+  server = start()
+  if host.get_json<Tonight>("/groups/{id}/tonight").playing != [first] {
+    panic("the match is lost")
+  }
 
   // On Windows, :term is a kill.
   stopped = exec.stop(server, :term, 10s)
