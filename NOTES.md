@@ -14,3 +14,25 @@
 5. I'm never booked for two matches at once, even when one overruns.
 6. If I've sat out longer than you, and could take your seat in an ordinary match, I'm not left out while you're booked for it.
 7. Nobody outside our group can see or change anything in it.
+
+## Other rules
+**Planning**
+- Time is kept in whole minutes. A match's `minutes` include any break before the next.
+- A seat goes to whoever has sat out longest since their last match, and then to whoever has sat out most in all. Someone who's due at a campaign session before the match would end can't take it.
+- Sitting out is being online without a match while others have one. It carries over to later evenings, and halves each Thursday at 00:00 UTC.
+- A player may be booked for any game that they have access to, unless they say `nothing_else`. Seating more players counts for more than anyone's favorite.
+- A campaign is booked ahead of ordinary matches, if one of the session's players asked for it and it hasn't been played tonight. It has no guests, and waits for a regular who has given permission but can make it later.
+- A plan stands while matches start and end as booked. A booking that nobody starts slides later, or is replaced.
+- A plan stops after the round that brings it to 300 matches, says `is_plan_cut_short`, and grows as they're played.
+
+**Matches**
+- Any player in a party can start its match, booked or not, if it follows rules 1 to 5 and everyone's `nothing_else`. Its players or the host report its end.
+- A match that's past its end with no word is taken to need five more minutes, and after three hours to be over.
+- A match that's finished in the minute that it began leaves no record.
+- Hours and matches are forgotten 12 hours after they end. A player has one stretch of hours at a time in each group, and groups don't know of each other's plans.
+
+**Groups**
+- Any player can edit or remove a game, but not remove one that a campaign plays. A campaign keeps its game, and ends when it has no regulars.
+- When someone leaves or is removed, their name goes from everything in the group, and all open invitations end. The longest-standing player takes over from a host who leaves, and the group ends with its last player.
+- A group has at most 24 players, 100 games, 20 campaigns and 100 open invitations. An account is in at most 50 groups, and has 8 requests open at once.
+- A match is 5 to 720 minutes long. A hard stop may be 24 hours away, and a reported end 12.
