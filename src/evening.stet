@@ -63,6 +63,7 @@ fn playing_until(
 pub fn start(edit group: Group, me: Name, id: Str, take party: Party) -> Booking {
   claim if succeeds {
     result.party == old party
+      and group.playing.get(id) == result
       and result.starts == (old group).as_of
       and booking_rules.is_allowed(old group, result)
       and every _, other in (old group).playing {
