@@ -22,6 +22,7 @@ pub fn refusal(group: Group, booking: Booking) -> Refusal? {
   game = group.games.get(party.game) else return :unknown_game
   if not has_no_repeats(party.players) { return :listed_twice }
   if not game.party_sizes.any(size => size == party.players.size) { return :wrong_size }
+  prove has_allowed_size(group, party)  // Without this step, the proof takes a long search.
   if not can_launch(game, party.players) { return :no_access }
   if party.campaign is some(name) {
     campaign = group.campaigns.get(name) else return :unknown_campaign
