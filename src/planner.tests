@@ -128,3 +128,57 @@ test "two campaigns that share a regular are put in the order that fits both" {
   group.hours["ann"].campaigns = ["epic", "saga"]
   expect plan(group) == ["0 saga: ann cy", "60 epic: ann bo"]
 }
+
+// ## Turns
+
+const four: List<Name> = ["ann", "bo", "cy", "di"]
+
+// Four own heist and list it. Ed doesn't own it, and lists cards, which is free.
+fn heist_or_cards(hard_stop: Int) -> Group {
+  var group = group_of(five, 0, hard_stop)
+  add_game(edit group, "heist", [4], 30, :own_copy, four)
+  add_game(edit group, "cards", [2, 3, 4], 30)
+  for name in four { group.hours[name].games = ["heist"] }
+  group.hours["ed"].games = ["cards"]
+  group
+}
+
+fn count_with(lines: [Text], word: Str) -> Int { lines.count(line => line.words().has(word)) }
+
+fn heists_at(times: [Int]) -> List<Text> { times.map(time => "{time} heist: ann bo cy di") }
+
+test "the others get their favorite once, and then the fifth friend plays" {
+  lines = plan(heist_or_cards(180))
+  expect count_with(lines, "heist:") == 1 and count_with(lines, "ed") == 5
+  for name in four { expect count_with(lines, name) == 6 }
+}
+
+test "if the other game is for four too, each friend sits out once" {
+  var group = heist_or_cards(150)
+  group.games["cards"].party_sizes = [4]
+  lines = plan(group)
+  expect lines.size == 5 and count_with(lines, "heist:") == 1
+  for name in five { expect count_with(lines, name) == 4 }
+}
+
+test "nobody gives the fifth a turn at a game that they've ruled out" {
+  var group = heist_or_cards(180)
+  for name in four { group.hours[name].nothing_else = true }
+  expect plan(group) == heists_at([0, 30, 60, 90, 120, 150])
+}
+
+test "the fifth plays before he leaves, and then the favorite fills the evening" {
+  var group = heist_or_cards(180)
+  group.hours["ed"].hard_stop = minute(60)
+  lines = plan(group)
+  expect count_with(lines, "ed") >= 1 and lines.last_items(4) == heists_at([60, 90, 120, 150])
+}
+
+test "friends who all own their favorite take turns at it, though another game could seat all" {
+  var group = heist_or_cards(150)
+  group.games["heist"].owners = five
+  group.hours["ed"].games = ["heist"]
+  lines = plan(group)
+  expect lines.size == 5 and count_with(lines, "heist:") == 5
+  for name in five { expect count_with(lines, name) == 4 }
+}

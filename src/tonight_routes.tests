@@ -103,3 +103,33 @@ test "a change of hours, of a game or of the group replans the evening" {
     expect ann.get(tonight).int_at("plan.size") == 0
   })
 }
+
+test "after sitting out a game that he doesn't own, the fifth friend plays for the rest" {
+  with_server(() => {
+    Five { group, tonight, clients } = five_friends()
+    ann = clients[0]
+    _ = ann.put("{group}/games/heist", `{"party_sizes":[4],"minutes":30}`)
+    _ = ann.put("{group}/games/cards", `{"party_sizes":[2,3,4],"minutes":30,"access":"free"}`)
+    _ = clients[4].put("{tonight}/my-hours", hours("19:00", "22:00", ["cards"]))
+    for owner in clients[..4] {
+      _ = owner.put("{group}/games/heist/my-copy", "")
+      _ = owner.put("{tonight}/my-hours", hours("19:00", "22:00", ["heist"]))
+    }
+
+    set_clock("19:00")
+    four = party_json("heist", ["ann", "bo", "cy", "di"])
+    started = ann.post("{tonight}/matches", four).text_at("id")
+    set_clock("19:40")
+    _ = ann.post("{tonight}/matches/{started}/finish", "")
+    told = ann.get(tonight)
+    expect told.int_at("players.4.minutes_waiting") == 40 and told.int_at("plan.size") == 8
+    for round, clock in ["19:40", "20:10", "20:40", "21:10"] {
+      parties = ["plan.{2 * round}", "plan.{2 * round + 1}"]
+      expect parties.map(party => told.int_at("{party}.players.size")).sorted() == [2, 3]
+      for party in parties {
+        expect told.text_at("{party}.game") == "cards"
+        expect told.text_at("{party}.starts") == at(clock)
+      }
+    }
+  })
+}
