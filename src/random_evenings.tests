@@ -40,6 +40,7 @@ fn random_group(edit rng: random.Rng) -> Group {
       access,
       some_of(edit rng, names, 70),
     )
+    group.games[game].campaigns_only = rng.below(10) == 0
   }
 
   for campaign in campaigns {
@@ -56,6 +57,22 @@ fn random_group(edit rng: random.Rng) -> Group {
     group.players[name].sat_out = SatOut {
       since_last_match: waited,
       recently: waited + 20 * rng.below(3),
+    }
+  }
+
+  group
+}
+
+// Most of these friends own heist and like it best, and their hours mostly overlap.
+fn group_with_a_favorite(edit rng: random.Rng) -> Group {
+  var group = random_group(edit rng)
+  owners = some_of(edit rng, names, 70)
+  add_game(edit group, "heist", [2 + rng.below(3)], 20 + 10 * rng.below(4), :own_copy, owners)
+  for name, edit hours in group.hours {
+    hours.hard_stop += 60m
+    if rng.below(3) > 0 { hours.from = minute(0) }
+    if owners.has(name) {
+      hours.games = ["heist"] + hours.games.filter(game => game != "heist")
     }
   }
 
@@ -113,23 +130,69 @@ fn expect_fair_seats(group: Group) {
   }
 }
 
+fn plays_during(booking: Booking, name: Name, starts: Moment, ends: Moment) -> Bool {
+  booking.party.players.has(name) and booking.starts < ends and starts < booking.ends
+}
+
+// Each way to pick at least one of these players, with those who are left.
+fn splits(players: [Name]) -> List<(List<Name>, List<Name>)> {
+  var all = List<(List<Name>, List<Name>)>()
+  for subset in 1..(1 << players.size) {
+    var picked = List<Name>(), left = List<Name>()
+    for i, name in players {
+      if ((subset >> i) & 1) == 1 { picked.push(name) } else { left.push(name) }
+    }
+
+    all.push((picked, left))
+  }
+
+  all
+}
+
+// Whether this could be an ordinary match, if its players had no other.
+fn could_book(group: Group, game: Name, players: List<Name>, starts: Moment) -> Bool {
+  ends = starts + 1m * group.games[game].minutes
+  not group.games[game].campaigns_only
+    and refusal(group, Booking { party: Party { game, players }, starts, ends }) is none
+    and not group.plan.any(it => {
+      it.party.campaign is not none and players.any(name => plays_during(it, name, starts, ends))
+    })
+}
+
+// Nobody is idle for a whole match while they've a better right to a seat than one of its players,
+// if any game could have seated them in that player's place, or along with the whole party.
+fn expect_no_lost_turns(group: Group) {
+  matches = matches_ahead(group)
+  for booking in group.plan.filter(it => it.party.campaign is none) {
+    Booking { party, starts, ends } = booking
+    for name in names {
+      if matches.any(it => plays_during(it, name, starts, ends)) { continue }
+      right = sat_out_by(group, matches, name, starts)
+      behind = party.players.filter(other => sat_out_by(group, matches, other, starts) < right)
+      if behind.is_empty() { continue }
+      everyone = party.players + [name]
+      for game in games {
+        for holder in behind {
+          expect not could_book(group, game, everyone.filter(other => other != holder), starts)
+        }
+
+        for (one, other) in splits(everyone) {
+          if not could_book(group, game, one, starts) { continue }
+          expect not other.is_empty() and not could_book(group, game, other, starts)
+        }
+      }
+    }
+  }
+}
+
 // An empty plan is sound and fair, so try every party to see that none was possible.
 fn expect_nothing_possible(group: Group) {
   matches = matches_ahead(group)
   times = [group.as_of] + matches.map(it => it.ends) + group.hours.map((_, hours) => hours.from)
-  for subset in 1..64 {
-    var players = List<Name>()
-    for i, name in names {
-      if ((subset >> i) & 1) == 1 { players.push(name) }
-    }
-
+  for (players, _) in splits(names) {
     for starts in times {
       if starts < group.as_of or players.any(name => is_busy(matches, name, starts)) { continue }
-      for game, rules in group.games {
-        ends = starts + 1m * rules.minutes
-        expect refusal(group, Booking { party: Party { game, players }, starts, ends }) is not none
-      }
-
+      for game in games { expect not could_book(group, game, players, starts) }
       for name, campaign in group.campaigns {
         if (group.played + matches).any(it => it.party.campaign == name) { continue }
         if not players.any(player => group.hours[player].campaigns.has(name)) { continue }
@@ -162,19 +225,34 @@ fn act(edit rng: random.Rng, edit group: Group, id: Text) {
   }
 }
 
-test "every plan of an evening is sound and fair, and books a match if one is possible" (
-  seed: u32,
-) {
-  set_time_limit(120s)
-  var rng = random.new(seed), now = 0
-  var group = random_group(edit rng)
-  for step in 0..40 {
+fn play_out(edit rng: random.Rng, take group: Group, steps: Int) {
+  var now = 0
+  for step in 0..steps {
     now += 5 * rng.below(3)
     schedule.refresh(edit group, minute(now))
     before = if step == 0 { Group { ..group, hours: Map() } } else { copy group }
     act(edit rng, edit group, "{step}")
     schedule.revise(edit group, before)
     expect_fair_seats(group)
+    expect_no_lost_turns(group)
     if group.plan.is_empty() { expect_nothing_possible(group) }
+  }
+}
+
+test "every plan of an evening is sound and fair, and books a match if one is possible" (
+  seed: u32,
+) {
+  set_time_limit(120s)
+  var rng = random.new(seed)
+  group = random_group(edit rng)
+  play_out(edit rng, group, 40)
+}
+
+test "a favorite that only some own costs nobody their turn" (seed: u32) {
+  set_time_limit(120s)
+  var rng = random.new(seed)
+  for _ in 0..10 {
+    group = group_with_a_favorite(edit rng)
+    play_out(edit rng, group, 10)
   }
 }
