@@ -1,10 +1,7 @@
 # Notes
 
 ## Open questions about the spec
-- **May a match that's under way run past a hard stop?** The service can't stop a game, so it records the overrun, names the players who are kept late, and books them nothing more. It never books or starts a match that would end late.
-- **What is "access" to a game?** Each game says whether every player needs a copy, one copy in the party is enough, or it's free.
-- **How long does a regular's permission last?** Until a time that they choose, or until they take it back. The whole session has to be planned to end by then.
-- **Does someone who has left the group still hold up a campaign?** No. Leaving, or being removed by the host, gives up their place as a regular.
+None.
 
 ## Rules that must always hold
 1. My party has a number of players that the game allows.
@@ -14,25 +11,31 @@
 5. I'm never booked for two matches at once, even when one overruns.
 6. If I've sat out longer than you, and could take your seat in an ordinary match, I'm not left out while you're booked for it.
 7. Nobody outside our group can see or change anything in it.
+8. Not owning the others' favorite doesn't cost me my turn, when another game could seat me with them.
 
 ## Other rules
 **Planning**
 - Time is kept in whole minutes. A match's `minutes` include any break before the next.
 - A seat goes to whoever has sat out longest since their last match, and then to whoever has sat out most in all. Someone who's due at a campaign session before the match would end can't take it.
+- Someone who has a better right to a seat than a player of a planned ordinary match, at its start, isn't left idle for all of it if any one game could then seat them in that player's place, or with the whole party as one party or two. That game may have any length, but has to respect party sizes, access, hours, `nothing_else`, `campaigns_only` and the sessions that are booked for those players.
+- Where that leaves a choice, favorites are weighed against seats, and can win. So four may play their favorite while a fifth with no better right sits out, even if another game could seat all five, and friends who all own a game take turns at it.
 - Sitting out is being online without a match while others have one. It carries over to later evenings, and halves each Thursday at 00:00 UTC.
-- A player may be booked for any game that they have access to, unless they say `nothing_else`. Seating more players counts for more than anyone's favorite.
+- A player may be booked for any game that they have access to, unless they say `nothing_else`.
+- Each game says what access to it takes: a copy for every player, one copy in the party, or nothing.
 - A campaign is booked ahead of ordinary matches, if one of the session's players asked for it and it hasn't been played tonight. It has no guests, and waits for a regular who has given permission but can make it later.
+- A regular's permission lasts until a time that they choose, or until they take it back. The whole session has to be planned to end by then.
 - A plan stands while matches start and end as booked. A booking that nobody starts slides later, or is replaced.
 - A plan stops after the round that brings it to 300 matches, says `is_plan_cut_short`, and grows as they're played.
 
 **Matches**
 - Any player in a party can start its match, booked or not, if it follows rules 1 to 5 and everyone's `nothing_else`. Its players or the host report its end.
+- A match that's under way may run past a hard stop. The service records the overrun, names the players who are kept late, and books them nothing more.
 - A match that's past its end with no word is taken to need five more minutes, and after three hours to be over.
 - A match that's finished in the minute that it began leaves no record.
 - Hours and matches are forgotten 12 hours after they end. A player has one stretch of hours at a time in each group, and groups don't know of each other's plans.
 
 **Groups**
 - Any player can edit or remove a game, but not remove one that a campaign plays. A campaign keeps its game, and ends when it has no regulars.
-- When someone leaves or is removed, their name goes from everything in the group, and all open invitations end. The longest-standing player takes over from a host who leaves, and the group ends with its last player.
+- When someone leaves or is removed, their name goes from everything in the group, including their places as a regular, and all open invitations end. The longest-standing player takes over from a host who leaves, and the group ends with its last player.
 - A group has at most 24 players, 100 games, 20 campaigns and 100 open invitations. An account is in at most 50 groups, and has 8 requests open at once.
 - A match is 5 to 720 minutes long. A hard stop may be 24 hours away, and a reported end 12.

@@ -59,22 +59,29 @@ fn Draft.finish_greedily(edit self, problem: Problem) {
   }
 }
 
-// Adds a party to the round. With none, it settles a seat, or else moves on to the next round.
+// Adds a party to the round. With none, it settles a seat, if need be by changing a game, or else
+// moves on to the next round.
 fn Draft.step(edit self, problem: Problem, slot: Slot?) {
   if slot is some(party) {
-    @round.push(party)
-    @seated |= party.crew
-  } else if not @hand_over_a_seat(problem) {
+    @add_party(party)
+  } else if not @hand_over_a_seat(problem) and not @change_a_game(problem) {
     @close_round(problem)
   }
 }
 
 // ## Forming parties
 
+fn Draft.add_party(edit self, slot: Slot) {
+  @round.push(slot)
+  @seated |= slot.crew
+}
+
+fn Draft.can_play(self, player: Int, offer: Offer) -> Bool {
+  includes(offer.willing, player) and @statuses[player].room >= offer.minutes
+}
+
 fn Draft.can_join(self, player: Int, offer: Offer) -> Bool {
-  not includes(@seated, player)
-    and includes(offer.willing, player)
-    and @statuses[player].room >= offer.minutes
+  not includes(@seated, player) and @can_play(player, offer)
 }
 
 fn Draft.liking(self, fan: Fan, offer: Int) -> Int {

@@ -114,15 +114,16 @@ fn score_of(problem: Problem, draft: Draft, trial: Draft) -> Int {
   score
 }
 
-// What each minute costs until a player's next match. This is what changes the game, and not just
-// the seats, for someone who has sat out because they don't own it.
+// What each minute costs until a player's next match, so that whoever has sat out plays sooner.
 fn impatience(sat_out: SatOut) -> Int {
   2 + min(sat_out.since_last_match, 60) + min(sat_out.recently, 240) / 20
 }
 
 fn Draft.enjoyment_of(self, problem: Problem, slot: Slot) -> Int {
+  (@liking_of(problem, slot) - party_cost) * (slot.ends - slot.starts)
+}
+
+fn Draft.liking_of(self, problem: Problem, slot: Slot) -> Int {
   fans = problem.offers[slot.offer].fans
-  liking =
-    fans.sum(fan => if includes(slot.crew, fan.player) { @liking(fan, slot.offer) } else { 0 })
-  (liking - party_cost) * (slot.ends - slot.starts)
+  fans.sum(fan => if includes(slot.crew, fan.player) { @liking(fan, slot.offer) } else { 0 })
 }

@@ -7,8 +7,17 @@ type Crew = u32
 fn crew_of(player: Int) -> Crew { u32(1) << player }
 fn includes(crew: Crew, player: Int) -> Bool { (crew & crew_of(player)) != 0 }
 
-// How much a player enjoys a minute of a game. They're close together, so that one more player in
-// a party counts for more than someone's favorite.
+fn players_in(crew: Crew) -> List<Int> {
+  var players = List<Int>()
+  for player in 0..max_players {
+    if includes(crew, player) { players.push(player) }
+  }
+
+  players
+}
+
+// How much a player enjoys a minute of a game. One more player counts for more than one player's
+// favorite, but not for more than a whole party's, so it's turns.stet that keeps the seats fair.
 const unlisted_liking = 10
 const listed_liking = 13
 const favorite_liking = 15

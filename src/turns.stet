@@ -1,0 +1,85 @@
+// Keeps the choice of game from costing anyone their turn. Someone who's left out, and has a better
+// right to a seat than one of a party, is owed a turn if any game could seat them with that party.
+part of planner
+
+// What one of the round's parties could play instead, so as to seat a player who's owed a turn.
+data Regrouping { party: Int, player: Int, slots: List<Slot> }
+
+// Makes the regrouping that seats the most players, and then is liked best. Returns false if nobody
+// is owed a turn. Each time a seat is added or moves up the line, so that can't go on forever.
+fn Draft.change_a_game(edit self, problem: Problem) -> Bool {
+  regroupings = @regroupings(problem)
+  best = regroupings.max_by(regrouping => @gain(problem, regrouping)) else return false
+  @seated ^= @round.remove(best.party).crew
+  for slot in best.slots { @add_party(slot) }
+  true
+}
+
+// In seats, and then in liking.
+fn Draft.gain(self, problem: Problem, regrouping: Regrouping) -> (Int, Int) {
+  (given_up, slots) = (@round[regrouping.party], regrouping.slots)
+  (
+    slots.sum(slot => slot.crew.count_ones()) - given_up.crew.count_ones(),
+    slots.sum(slot => @liking_of(problem, slot)) - @liking_of(problem, given_up),
+  )
+}
+
+// One for each party, player and game that has any.
+fn Draft.regroupings(self, problem: Problem) -> List<Regrouping> {
+  var found = List<Regrouping>()
+  for player, status in @statuses {
+    if includes(@seated, player) or status.room <= 0 { continue }
+    for party, slot in @round {
+      members = players_in(slot.crew)
+      var behind = members.filter(other => status.sat_out.outranks(@statuses[other].sat_out))
+      if behind.is_empty() { continue }
+      behind.sort_with((one, other) => @statuses[other].sat_out.outranks(@statuses[one].sat_out))
+      for index, offer in problem.offers {
+        if not @can_join(player, offer) { continue }
+        var able = crew_of(player)
+        for member in members {
+          if @can_play(member, offer) { able |= crew_of(member) }
+        }
+
+        crews = offer.reseat(slot.crew | crew_of(player), able, behind) else continue
+        slots =
+          crews.map(crew => Slot { offer: index, crew, starts: @now, ends: @now + offer.minutes })
+        found.push(Regrouping { party, player, slots })
+      }
+    }
+  }
+
+  found
+}
+
+// Seats everyone as one party or two, or else all but one of those `behind`, the earlier the
+// better.
+fn Offer.reseat(self, everyone: Crew, able: Crew, behind: [Int]) -> List<Crew>? {
+  if able == everyone {
+    if @allows(everyone) { return [everyone] }
+    if @split(everyone) is some(half) { return [half, everyone ^ half] }
+  }
+
+  for holder in behind {
+    crew = everyone ^ crew_of(holder)
+    if (crew & ~able) == 0 and @allows(crew) { return [crew] }
+  }
+
+  none
+}
+
+fn Offer.allows(self, crew: Crew) -> Bool {
+  (crew & @launchers) != 0 and @party_sizes.has(crew.count_ones())
+}
+
+// Returns one of two parties that these players could make. Each needs a launcher of its own.
+fn Offer.split(self, everyone: Crew) -> Crew? {
+  [first, second, ..] = players_in(everyone & @launchers) else return none
+  size = try @party_sizes.first_where(it => @party_sizes.has(everyone.count_ones() - it))
+  var half = crew_of(first)
+  for player in players_in(everyone ^ crew_of(second)) {
+    if half.count_ones() < size { half |= crew_of(player) }
+  }
+
+  half
+}
