@@ -6,7 +6,8 @@ part of planner
 data Status {
   sat_out: SatOut,
   free_at: Int = 0,
-  room: Int = 0,  // the longest match that they could start in this round, seated or not
+  room: Int = 0,        // the longest match that they could start in this round, seated or not
+  due_by: Int? = none,  // They're owed a turn, so a match of theirs has to start before this.
 }
 
 data Draft {
@@ -25,6 +26,10 @@ data Draft {
 
 // A party that could be added to the round.
 data Choice { slot: Slot, size: Int, liking: Int }
+
+// A round that gets no more parties has to deal with any turns that it owes. It can `settle` them
+// by changing a game, or `defer` them, which is only fair if they're then given in time.
+type Move = add(Slot) | settle | defer
 
 fn Draft.new(problem: Problem, group: Group) -> Draft {
   var draft = Draft {
@@ -50,22 +55,43 @@ fn Draft.new(problem: Problem, group: Group) -> Draft {
 // All that a finished draft books, in order.
 fn Draft.slots(self) -> List<Slot> { @booked + @reserved.sorted_by(slot => slot.starts) }
 
-fn Draft.finish_greedily(edit self, problem: Problem) {
+// Defers the turns that this round owes if that turns out to be fair, and otherwise settles them.
+fn Draft.finish(edit self, problem: Problem) {
+  var trial = copy self
+  trial.finish_greedily(problem, defers_at: @now)
+  if trial.owes_a_turn() {
+    @work = trial.work
+    @finish_greedily(problem, defers_at: none)
+  } else {
+    self = trial
+  }
+}
+
+fn Draft.finish_greedily(edit self, problem: Problem, defers_at: Int?) {
   while not @is_done {
     @work += (problem.offers.size + 4) * (problem.attendees.size + 4)
     choices = @choices(problem)
     ranking = @ranking(problem, choices)
-    @step(problem, choices.max_by(choice => ranking.of(choice))?.slot)
+    move: Move = match choices.max_by(choice => ranking.of(choice)) {
+      some(choice) => :add(choice.slot)
+      none => if defers_at == @now { :defer } else { :settle }
+    }
+
+    @step(problem, move)
   }
 }
 
-// Adds a party to the round. With none, it settles a seat, if need be by changing a game, or else
-// moves on to the next round.
-fn Draft.step(edit self, problem: Problem, slot: Slot?) {
-  if slot is some(party) {
-    @add_party(party)
-  } else if not @hand_over_a_seat(problem) and not @change_a_game(problem) {
-    @close_round(problem)
+// A round only closes once nobody has a better right to any of its seats.
+fn Draft.step(edit self, problem: Problem, move: Move) {
+  match move {
+    :add(slot) => @add_party(slot)
+    :settle => if not @hand_over_a_seat(problem) and not @change_a_game(problem) {
+      @close_round(problem)
+    }
+    :defer => if not @hand_over_a_seat(problem) {
+      @defer_turns(problem)
+      @close_round(problem)
+    }
   }
 }
 
@@ -220,7 +246,7 @@ fn Draft.close_round(edit self, problem: Problem) {
 
   @seated = 0
   next = @event_times(problem).filter(time => time > @now).min()
-  if next is some(time) and @booked.size < max_bookings {
+  if next is some(time) and @booked.size < max_bookings and not @has_lost_a_turn_by(time) {
     @pass_time(problem, time)
     @open_round(problem)
   } else {
@@ -234,10 +260,11 @@ fn Draft.book(edit self, slot: Slot) {
   @booked.push(slot)
 }
 
+// This also gives them any turn that they're owed.
 fn Draft.occupy(edit self, crew: Crew, until: Int) {
   @busy_until = max(@busy_until, until)
   for player, edit status in @statuses {
-    if includes(crew, player) { status.free_at = until }
+    if includes(crew, player) { (status.free_at, status.due_by) = (until, none) }
   }
 }
 

@@ -21,10 +21,12 @@ fn Search.reserve_sessions(edit self, problem: Problem, edit draft: Draft) {
       trial.open_round(problem)
     })
 
-    draft.reserved.push(options[best])
+    draft.reserved.push(options[best else 0])
   }
 }
 
+// A move is only made if finishing after it loses nobody's turn, so it's always safe to stop
+// looking ahead and finish.
 fn Search.book_rounds(edit self, problem: Problem, edit draft: Draft) {
   draft.open_round(problem)
   while not draft.is_done and @work_left > 0 {
@@ -34,29 +36,31 @@ fn Search.book_rounds(edit self, problem: Problem, edit draft: Draft) {
       draft,
       options.size,
       (trial, option) => trial.step(problem, options[option]),
-    )
+    ) else break
     draft.step(problem, options[best])
   }
 
-  draft.finish_greedily(problem)
+  draft.finish(problem)
 }
 
-// Returns the option that leads to the best evening, and the first of them in a tie.
+// Returns the option that leads to the best fair evening, and the first of them in a tie. Returns
+// none if the work runs out before one is found.
 fn Search.best_of(
   edit self,
   problem: Problem,
   draft: Draft,
   count: Int,
   apply: fn(edit Draft, Int),
-) -> Int {
+) -> Int? {
   if count == 1 { return 0 }
-  var best = 0, best_score = Int.min_value()
+  var best: Int? = none, best_score = Int.min_value()
   for option in 0..count {
     if @work_left <= 0 { break }
     var trial = copy draft
     apply(edit trial, option)
-    trial.finish_greedily(problem)
+    trial.finish(problem)
     @work_left -= trial.work - draft.work
+    if trial.owes_a_turn() { continue }
     score = score_of(problem, draft, trial)
     if score > best_score { (best, best_score) = (option, score) }
   }
@@ -65,7 +69,7 @@ fn Search.best_of(
 }
 
 // The parties that look best, then some of other sizes and lengths, and last no party at all.
-fn Draft.shortlist(self, problem: Problem) -> List<Slot?> {
+fn Draft.shortlist(self, problem: Problem) -> List<Move> {
   var choices = @choices(problem)
   ranking = @ranking(problem, choices)
   choices.sort_with((one, other) => ranking.of(one) > ranking.of(other))
@@ -81,8 +85,9 @@ fn Draft.shortlist(self, problem: Problem) -> List<Slot?> {
     if listed.size < shortlist_size and is_new { listed.push(choice) }
   }
 
-  var options = listed.map(choice => some(choice.slot))
-  options.push(none)
+  var options = listed.map(choice => Move.add(choice.slot))
+  if not @regroupings(problem).is_empty() { options.push(:defer) }
+  options.push(:settle)
   options
 }
 

@@ -182,3 +182,28 @@ test "friends who all own their favorite take turns at it, though another game c
   expect lines.size == 5 and count_with(lines, "heist:") == 5
   for name in five { expect count_with(lines, name) == 4 }
 }
+
+// There's time for one heist, and Ed has the best right to a seat.
+fn with_ed_first_in_line() -> Group {
+  var group = heist_or_cards(30)
+  group.players["ed"].sat_out = SatOut { recently: 10 }
+  group.hours["ed"].hard_stop = minute(90)
+  group
+}
+
+test "the others keep their favorite if the fifth gets another match before it ends" {
+  var group = with_ed_first_in_line()
+  add_player(edit group, "flo", 5, 35)
+  expect plan(group) == ["0 heist: ann bo cy di", "5 cards: ed flo"]
+  add_player(edit group, "flo", 30, 60)
+  expect count_with(plan(group), "heist:") == 0
+}
+
+test "the others keep their favorite if the fifth's session starts before it ends" {
+  var group = with_ed_first_in_line()
+  group.games["cards"].minutes = 10
+  add_player(edit group, "flo", 10, 70)
+  add_campaign(edit group, "saga", "cards", 60, ["ed", "flo"])
+  group.hours["ed"].campaigns = ["saga"]
+  expect plan(group) == ["0 heist: ann bo cy di", "10 saga: ed flo"]
+}

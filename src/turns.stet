@@ -24,6 +24,23 @@ fn Draft.gain(self, problem: Problem, regrouping: Regrouping) -> (Int, Int) {
   )
 }
 
+// Leaves the games as they are. Whoever is owed a turn has until that party's match ends to get
+// one.
+fn Draft.defer_turns(edit self, problem: Problem) {
+  for regrouping in @regroupings(problem) {
+    ends = @round[regrouping.party].ends
+    edit status = @statuses[regrouping.player]
+    status.due_by = min(status.due_by else ends, ends)
+  }
+}
+
+// A draft that loses a turn stops there, still owing it.
+fn Draft.has_lost_a_turn_by(self, time: Int) -> Bool {
+  @statuses.any(status => status.due_by is some(due) and due <= time)
+}
+
+fn Draft.owes_a_turn(self) -> Bool { @statuses.any(status => status.due_by is not none) }
+
 // One for each party, player and game that has any.
 fn Draft.regroupings(self, problem: Problem) -> List<Regrouping> {
   var found = List<Regrouping>()
