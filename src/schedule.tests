@@ -1,4 +1,5 @@
-import ./samples { add_game, group_of, minute }
+import ./group { Name }
+import ./samples { add_game, group_of, minute, party }
 
 fn five_at_a_heist() -> Group {
   var group = group_of(["ann", "bo", "cy", "di", "ed"], 0, 90)
@@ -37,6 +38,21 @@ test "a plan stands while the evening goes as booked" {
   }
 
   expect group.played == booked and group.plan.is_empty()
+}
+
+test "a saved plan that costs someone their turn doesn't stand" {
+  four: List<Name> = ["ann", "bo", "cy", "di"]
+  var group = group_of(four + ["ed"], 0, 60)
+  add_game(edit group, "heist", [4], 30, :own_copy, four)
+  add_game(edit group, "cards", [2, 3, 4], 30)
+  group.plan = [0, 30].map(starts => Booking {
+    party: party("heist", four),
+    starts: minute(starts),
+    ends: minute(starts + 30),
+  })
+
+  refresh(edit group, minute(-60))
+  expect group.plan.any(booking => booking.party.players.has("ed"))
 }
 
 test "a late start or an overrun moves the rest, and drops what no longer fits" {
