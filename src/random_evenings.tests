@@ -4,6 +4,7 @@ import random
 import ./booking_rules { refusal }
 import ./evening
 import ./group { Access, Booking, Group, Name, Party }
+import ./planner
 import ./samples { add_campaign, add_game, add_player, group_of, minute }
 import ./schedule
 import ./sitting_out { SatOut }
@@ -25,6 +26,11 @@ fn enter_hours(edit rng: random.Rng, edit group: Group, name: Name) {
   group.hours[name].games = some_of(edit rng, games, 40)
   group.hours[name].campaigns = some_of(edit rng, campaigns, 20)
   group.hours[name].nothing_else = rng.below(8) == 0
+}
+
+fn random_sat_out(edit rng: random.Rng) -> SatOut {
+  waited = 20 * rng.below(2)
+  SatOut { since_last_match: waited, recently: waited + 20 * rng.below(3) }
 }
 
 fn random_group(edit rng: random.Rng) -> Group {
@@ -53,11 +59,7 @@ fn random_group(edit rng: random.Rng) -> Group {
 
   for name in names {
     enter_hours(edit rng, edit group, name)
-    waited = 20 * rng.below(2)
-    group.players[name].sat_out = SatOut {
-      since_last_match: waited,
-      recently: waited + 20 * rng.below(3),
-    }
+    group.players[name].sat_out = random_sat_out(edit rng)
   }
 
   group
@@ -254,5 +256,40 @@ test "a favorite that only some own costs nobody their turn" (seed: u32) {
   for _ in 0..10 {
     group = group_with_a_favorite(edit rng)
     play_out(edit rng, group, 10)
+  }
+}
+
+test "a saved plan is only kept if it's fair, however it came about" (seed: u32) {
+  set_time_limit(120s)
+  var rng = random.new(seed)
+  for _ in 0..10 {
+    var group = Group { ..group_with_a_favorite(edit rng), as_of: minute(0) }
+    group.plan = planner.propose(group)
+    for _, edit player in group.players { player.sat_out = random_sat_out(edit rng) }
+    schedule.refresh(edit group, minute(0))
+    expect_fair_seats(group)
+    expect_no_lost_turns(group)
+  }
+}
+
+test "any evening that goes as booked keeps its plan" (seed: u32) {
+  set_time_limit(120s)
+  var rng = random.new(seed)
+  var group = Group { ..group_with_a_favorite(edit rng), as_of: minute(0) }
+  group.plan = planner.propose(group)
+  booked = copy group.plan
+  for now in 0..=300 by 5 {
+    schedule.refresh(edit group, minute(now))
+    for id, under_way in copy group.playing {
+      if under_way.ends == minute(now) { evening.finish(edit group, "ann", id) }
+    }
+
+    for next in booked.filter(it => it.starts == minute(now)) {
+      before = copy group
+      _ = evening.start(edit group, next.party.players[0], "{now} {next.party.players}", next.party)
+      schedule.revise(edit group, before)
+    }
+
+    expect group.plan == booked.filter(it => it.starts > minute(now))
   }
 }
