@@ -207,3 +207,16 @@ test "the others keep their favorite if the fifth's session starts before it end
   group.hours["ed"].campaigns = ["saga"]
   expect plan(group) == ["0 heist: ann bo cy di", "10 saga: ed flo"]
 }
+
+test "no turn is lost, wherever the work for looking ahead runs out" {
+  var group = Group { ..heist_or_cards(120), as_of: minute(0) }
+  group.players["ed"].sat_out = SatOut { recently: 10 }
+  add_player(edit group, "flo", each(5, 30, 35), 70)
+  problem = Problem.of(group)
+  for work_left in 0..40_000 by 500 {
+    var draft = Draft.new(problem, group), search = Search { work_left }
+    search.book_rounds(problem, edit draft)
+    group.plan = draft.slots().map(slot => problem.booking(slot))
+    expect is_fair(group) and group.plan.last()?.ends == minute(120)
+  }
+}

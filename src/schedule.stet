@@ -1,5 +1,5 @@
-// Keeps a group's plan in step with its evening. The plan stands for as long as things go as they
-// were booked, and anything else replans the rest.
+// Keeps a group's plan in step with its evening. A fair plan stands for as long as things go as
+// they were booked, and anything else replans the rest.
 import ./evening
 import ./group { Booking, Group }
 import ./plan_rules { has_sound_plan }
@@ -27,7 +27,8 @@ pub fn revise(edit group: Group, before: Group) {
   claim identical(group, Group { ..old group, plan: group.plan })
 
   // A booking whose time has passed without its starting makes the plan unsound.
-  if not (goes_as_booked(before, group) and plan_rules.is_sound(group)) { replan(edit group) }
+  stands = goes_as_booked(before, group) and plan_rules.is_sound(group) and planner.is_fair(group)
+  if not stands { replan(edit group) }
 }
 
 fn replan(edit group: Group) {

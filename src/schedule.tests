@@ -30,8 +30,12 @@ fn start_times(group: Group) -> List<Int> {
 
 test "a plan stands while the evening goes as booked" {
   var group = five_at_a_heist()
-  group.plan[1].party.players = ["ann", "bo", "cy", "di"]  // The planner wouldn't choose this.
+  for i, left_out in ["ann", "bo", "cy"] {
+    group.plan[i].party.players = group.players.keys().filter(name => name != left_out)
+  }
+
   booked = copy group.plan
+  expect booked != planner.propose(group)
   for now in [0, 30, 60] {
     start_next(edit group, now)
     finish(edit group, now + 30)
