@@ -1,4 +1,4 @@
-import ./samples { add_campaign, add_game, add_player, group_of, minute, party }
+import ./samples { add_campaign, add_game, add_player, group_of, minute, party, thursday }
 import ./sitting_out { SatOut }
 
 fn friends() -> Group {
@@ -68,6 +68,15 @@ test "sitting out is time online without a match, while others have one" {
   expect sat_out(group, "cy") == (0, 40) and sat_out(group, "ann") == (5, 5)
   catch_up(edit group, minute(65) + 24h * 14)
   expect sat_out(group, "cy") == (0, 10)
+}
+
+test "only what was sat out before Thursday began is halved" {
+  var group = group_of(["ann", "bo"], thursday - 20, thursday + 60)
+  add_game(edit group, "chess", [1], 30)
+  catch_up(edit group, minute(thursday - 20))
+  _ = start(edit group, "ann", "m", party("chess", ["ann"]))
+  catch_up(edit group, minute(thursday + 10))
+  expect sat_out(group, "bo") == (20, 20)
 }
 
 test "hours that are entered late, or a clock that's set back, earn nothing" {

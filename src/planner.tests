@@ -1,5 +1,5 @@
 import ./plan_rules
-import ./samples { add_campaign, add_game, add_player, group_of, minute }
+import ./samples { add_campaign, add_game, add_player, group_of, minute, thursday }
 
 // The plan as lines such as "0 chess: ann bo", which begin with the minute that the match starts.
 fn plan(group: Group) -> List<Text> {
@@ -219,4 +219,14 @@ test "no turn is lost, wherever the work for looking ahead runs out" {
     group.plan = draft.slots().map(slot => problem.booking(slot))
     expect is_fair(group) and group.plan.last()?.ends == minute(120)
   }
+}
+
+test "a seat after Thursday begins goes by the halved time sat out" {
+  var group = group_of(["ann", "bo", "cy"], thursday - 30, thursday + 90)
+  add_game(edit group, "duel", [2], 30)
+  group.players["ann"].sat_out = SatOut { recently: 50 }
+  group.players["cy"].sat_out = SatOut { recently: 100 }
+
+  // By the last match, Ann has 25 + 30 minutes to Cy's 50.
+  expect plan(group).last() == "{thursday + 60} duel: ann bo"
 }

@@ -3,6 +3,9 @@ import ./group { Access, Campaign, Game, Group, Hours, Minutes, Name, Party, Par
 
 pub fn minute(count: Int) -> Moment { Moment.from_seconds(1_803_927_600) + 1m * count }
 
+// The first Thursday at 00:00 UTC, when the time that each player has sat out halves.
+pub const thursday = 53 * 60
+
 // Each of these players is free for the same hours.
 pub fn group_of(names: [Name], from: Int, hard_stop: Int) -> Group {
   var group = Group.new("Friends", names[0], names[0])
