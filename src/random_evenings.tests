@@ -5,7 +5,7 @@ import ./booking_rules { refusal }
 import ./evening
 import ./group { Access, Booking, Group, Name, Party }
 import ./planner
-import ./samples { add_campaign, add_game, add_player, group_of, minute }
+import ./samples { add_campaign, add_game, add_player, group_of, minute, thursday }
 import ./schedule
 import ./sitting_out { SatOut }
 
@@ -81,6 +81,22 @@ fn group_with_a_favorite(edit rng: random.Rng) -> Group {
   group
 }
 
+// Moves the evening so that it begins at this time, and plans it.
+fn planned_from(take group: Group, begins: Moment) -> Group {
+  delay = begins - minute(0)
+  for _, edit hours in group.hours {
+    (hours.from, hours.hard_stop) = (hours.from + delay, hours.hard_stop + delay)
+  }
+
+  for _, edit campaign in group.campaigns {
+    for _, edit until in campaign.permissions { until += delay }
+  }
+
+  group.as_of = begins
+  group.plan = planner.propose(group)
+  group
+}
+
 // ## The model
 
 // The matches under way, as they're expected to end, and then the plan.
@@ -105,6 +121,7 @@ fn sat_out_by(group: Group, matches: [Booking], name: Name, time: Moment) -> (In
     }
 
     now += 1m
+    if now == minute(thursday) { (streak, total) = (streak / 2, total / 2) }
   }
 
   (streak, total)
@@ -263,8 +280,7 @@ test "a saved plan is only kept if it's fair, however it came about" (seed: u32)
   set_time_limit(120s)
   var rng = random.new(seed)
   for _ in 0..10 {
-    var group = Group { ..group_with_a_favorite(edit rng), as_of: minute(0) }
-    group.plan = planner.propose(group)
+    var group = planned_from(group_with_a_favorite(edit rng), minute(0))
     for _, edit player in group.players { player.sat_out = random_sat_out(edit rng) }
     schedule.refresh(edit group, minute(0))
     expect_fair_seats(group)
@@ -272,24 +288,33 @@ test "a saved plan is only kept if it's fair, however it came about" (seed: u32)
   }
 }
 
-test "any evening that goes as booked keeps its plan" (seed: u32) {
+test "an evening that goes as booked keeps its plan and is fair, even into Thursday" (seed: u32) {
   set_time_limit(120s)
   var rng = random.new(seed)
-  var group = Group { ..group_with_a_favorite(edit rng), as_of: minute(0) }
-  group.plan = planner.propose(group)
-  booked = copy group.plan
-  for now in 0..=300 by 5 {
-    schedule.refresh(edit group, minute(now))
+  begins = minute(each(0, thursday - 1 - rng.below(90)))
+  first = planned_from(group_with_a_favorite(edit rng), begins)
+  expect_fair_seats(first)
+  expect_no_lost_turns(first)
+  var group = copy first
+  for minutes in 0..=300 by 5 {
+    now = begins + 1m * minutes
+    schedule.refresh(edit group, now)
     for id, under_way in copy group.playing {
-      if under_way.ends == minute(now) { evening.finish(edit group, "ann", id) }
+      if under_way.ends == now { evening.finish(edit group, "ann", id) }
     }
 
-    for next in booked.filter(it => it.starts == minute(now)) {
+    for next in first.plan.filter(it => it.starts == now) {
       before = copy group
       _ = evening.start(edit group, next.party.players[0], "{now} {next.party.players}", next.party)
       schedule.revise(edit group, before)
     }
 
-    expect group.plan == booked.filter(it => it.starts > minute(now))
+    expect group.plan == first.plan.filter(it => it.starts > now)
+  }
+
+  for name, player in group.players {
+    SatOut { since_last_match, recently } = player.sat_out
+    expect (Int(since_last_match), Int(recently))
+      == sat_out_by(first, first.plan, name, group.as_of)
   }
 }
