@@ -281,6 +281,7 @@ fn Draft.event_times(self, problem: Problem) -> List<Int> {
 
 // Nothing changes between two events, so each player spends all of this time in the same way.
 fn Draft.pass_time(edit self, problem: Problem, until: Int) {
+  if @now < problem.fades_at < until { @pass_time(problem, problem.fades_at) }
   for player, edit status in @statuses {
     attendee = problem.attendees[player]
     if status.free_at > @now {
@@ -288,6 +289,8 @@ fn Draft.pass_time(edit self, problem: Problem, until: Int) {
     } else if @busy_until > @now and attendee.from <= @now < attendee.hard_stop {
       status.sat_out.sit(until - @now)
     }
+
+    if until == problem.fades_at { status.sat_out.halve() }
   }
 
   @now = until

@@ -2,6 +2,7 @@
 import error
 import ./booking_rules
 import ./group { Booking, Group, Name, Party }
+import ./sitting_out
 
 // A match that has overrun for this long, with no word from its players, is taken to be over.
 const longest_silence = 3h
@@ -14,6 +15,14 @@ const longest_extension = 12h
 // Brings all but the plan up to the present minute.
 pub fn catch_up(edit group: Group, time: Moment) {
   now = time.round_down(1m)
+
+  // What's sat out after a week begins isn't halved. Hours never reach into a second new week.
+  fades_at = sitting_out.next_fade(group.as_of)
+  if fades_at < now {
+    count_sitting_out(edit group, fades_at)
+    group.as_of = fades_at
+  }
+
   count_sitting_out(edit group, now)
   group.as_of = now
   for _, under_way in group.playing {

@@ -38,6 +38,7 @@ data Offer {
 
 data Problem {
   as_of: Moment,
+  fades_at: Int,  // when the time that each player has sat out next halves
   attendees: List<Attendee>,
   offers: List<Offer> = [],
   requests: List<Request> = [],
@@ -53,7 +54,8 @@ fn Problem.of(group: Group) -> Problem {
     hard_stop: (hours.hard_stop - group.as_of) / 1m,
   })
 
-  var problem = Problem { as_of: group.as_of, attendees }
+  fades_at = (sitting_out.next_fade(group.as_of) - group.as_of) / 1m
+  var problem = Problem { as_of: group.as_of, fades_at, attendees }
   for name, game in group.games { problem.offers.push(problem.offer(group, name, game)) }
 
   // Of two who like a game equally, seat the one with fewer other games to turn to.

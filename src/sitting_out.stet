@@ -27,10 +27,19 @@ pub fn SatOut.play(edit self) { @since_last_match = 0 }
 pub fn SatOut.fade(edit self, from: Moment, to: Moment) {
   var weeks = week_of(to) - week_of(from)
   while weeks > 0 and @recently > 0 {
-    @since_last_match /= 2
-    @recently /= 2
+    @halve()
     weeks -= 1
   }
 }
 
-fn week_of(time: Moment) -> Int { time.seconds().floor_div(7 * 24 * 3600) }
+pub fn SatOut.halve(edit self) {
+  @since_last_match /= 2
+  @recently /= 2
+}
+
+// When the first week after this time begins.
+pub fn next_fade(time: Moment) -> Moment { time.round_down(week) + week }
+
+const week = 24h * 7
+
+fn week_of(time: Moment) -> Int { time.seconds().floor_div(week.seconds()) }
