@@ -44,25 +44,38 @@ fn Draft.owes_a_turn(self) -> Bool { @statuses.any(status => status.due_by is no
 // One for each party, player and game that has any.
 fn Draft.regroupings(self, problem: Problem) -> List<Regrouping> {
   var found = List<Regrouping>()
-  for player, status in @statuses {
-    if includes(@seated, player) or status.room <= 0 { continue }
-    for party, slot in @round {
-      members = players_in(slot.crew)
-      var behind = members.filter(other => status.sat_out.outranks(@statuses[other].sat_out))
-      if behind.is_empty() { continue }
-      behind.sort_with((one, other) => @statuses[other].sat_out.outranks(@statuses[one].sat_out))
-      for index, offer in problem.offers {
-        if not @can_join(player, offer) { continue }
-        var able = crew_of(player)
-        for member in members {
-          if @can_play(member, offer) { able |= crew_of(member) }
-        }
+  challenges = @challenges()
+  if challenges.is_empty() { return found }
+  for index, offer in problem.offers {
+    var able: Crew = 0
+    for fan in offer.fans {
+      if @can_play(fan.player, offer) { able |= crew_of(fan.player) }
+    }
 
-        crews = offer.reseat(slot.crew | crew_of(player), able, behind) else continue
-        slots =
-          crews.map(crew => Slot { offer: index, crew, starts: @now, ends: @now + offer.minutes })
-        found.push(Regrouping { party, player, slots })
-      }
+    for challenge in challenges {
+      Challenge { party, player, behind } = challenge
+      crews = offer.reseat(@round[party].crew | crew_of(player), able, behind) else continue
+      slots =
+        crews.map(crew => Slot { offer: index, crew, starts: @now, ends: @now + offer.minutes })
+      found.push(Regrouping { party, player, slots })
+    }
+  }
+
+  found
+}
+
+// A player who's left out, and those in a party with less right to a seat, the least first.
+data Challenge { party: Int, player: Int, behind: List<Int> }
+
+fn Draft.challenges(self) -> List<Challenge> {
+  var found = List<Challenge>()
+  for party, slot in @round {
+    var members = players_in(slot.crew)
+    members.sort_with((one, other) => @statuses[other].sat_out.outranks(@statuses[one].sat_out))
+    for player, status in @statuses {
+      if includes(@seated, player) or status.room <= 0 { continue }
+      behind = members.filter(member => status.sat_out.outranks(@statuses[member].sat_out))
+      if not behind.is_empty() { found.push(Challenge { party, player, behind }) }
     }
   }
 
@@ -72,14 +85,16 @@ fn Draft.regroupings(self, problem: Problem) -> List<Regrouping> {
 // Seats everyone as one party or two, or else all but one of those `behind`, the earlier the
 // better.
 fn Offer.reseat(self, everyone: Crew, able: Crew, behind: [Int]) -> List<Crew>? {
-  if able == everyone {
+  unable = everyone & ~able
+  if unable.count_ones() > 1 { return none }
+  if unable == 0 {
     if @allows(everyone) { return [everyone] }
     if @split(everyone) is some(half) { return [half, everyone ^ half] }
   }
 
   for holder in behind {
     crew = everyone ^ crew_of(holder)
-    if (crew & ~able) == 0 and @allows(crew) { return [crew] }
+    if (crew & unable) == 0 and @allows(crew) { return [crew] }
   }
 
   none

@@ -112,6 +112,23 @@ fn main() {
     panic("the match is lost")
   }
 
+  // Each game suits just 13 of them, so whoever is left out only gets a turn by a change of game.
+  add_games(host, id, games, [13])
+  for i, client in clients {
+    listed = List.filled_by(game_count, j => j).filter(j => (i + j) % player_count < 13)
+    hours = json.object()
+      .put("from", "{now - 5m}")
+      .put("hard_stop", "{now + 23h}")
+      .put("games", listed.map(j => games[j]))
+      .put("nothing_else", true)
+    put(client, "/groups/{id}/tonight/my-hours", hours.finish())
+  }
+
+  turns = host.get_json<Tonight>("/groups/{id}/tonight").plan
+  if not players.all(name => turns.any(booked => booked.players.has(name))) {
+    panic("someone never gets a turn")
+  }
+
   // On Windows, :term is a kill.
   stopped = exec.stop(server, :term, 10s)
   if stopped is not :exited(0) and Process.system() is not :windows {
