@@ -1,6 +1,6 @@
 # Tonight's Games With Friends
 
-An HTTP service that arranges friends' staggered free evenings into game sessions. Players enter their hours, the games they own and what they feel like playing. The service books a sequence of parties, splits and merges them as people come and go, and favors whoever sat out recently. When a match overruns, it replans the rest of the evening.
+An HTTP service that arranges friends' staggered free evenings into game sessions. Players enter their hours, the games they own and what they feel like playing. The service books a sequence of parties, splits and merges them as people come and go, and favors whoever sat out recently, by changing the game if need be. When a match overruns, it replans the rest of the evening.
 
 ## Running it
 
@@ -66,4 +66,4 @@ It's also proved that no route saves a plan that fails the check, that a plan pa
 
 **Checked on every change:** only a group's players change it, only you set your hours, and only you give your permission or your place in a campaign, unless you're removed or the campaign is ended.
 
-**Only tested:** that the planner's proposals pass the check (if one didn't, the request would fail and save nothing), that it books a match when one is possible, and that seats go to whoever sat out longest. Those are tested on random evenings against a slow model. So are, by examples, the counting of time sat out, the choice of games, the JSON, access to each route, crashes and races. The planner is a heuristic, and doesn't always find the best evening.
+**Only tested:** that the planner's proposals pass the check (if one didn't, the request would fail and save nothing), that it books a match when one is possible, that seats go to whoever sat out longest, that the choice of game costs nobody their turn, and that a saved plan is replaced if it's unfair in either way. Those, and the counting of time sat out, are tested on random evenings against a slow model. Examples test how favorites count, the JSON, access to each route, crashes and races. The planner is a heuristic, and doesn't always find the best evening.
