@@ -279,9 +279,17 @@ fn Draft.event_times(self, problem: Problem) -> List<Int> {
   times
 }
 
-// Nothing changes between two events, so each player spends all of this time in the same way.
 fn Draft.pass_time(edit self, problem: Problem, until: Int) {
-  if @now < problem.fades_at < until { @pass_time(problem, problem.fades_at) }
+  if @now < problem.fades_at <= until {
+    @count_sitting_out(problem, problem.fades_at)
+    for edit status in @statuses { status.sat_out.halve() }
+  }
+
+  @count_sitting_out(problem, until)
+}
+
+// Nothing changes between two events, so each player spends all of this time in the same way.
+fn Draft.count_sitting_out(edit self, problem: Problem, until: Int) {
   for player, edit status in @statuses {
     attendee = problem.attendees[player]
     if status.free_at > @now {
@@ -289,8 +297,6 @@ fn Draft.pass_time(edit self, problem: Problem, until: Int) {
     } else if @busy_until > @now and attendee.from <= @now < attendee.hard_stop {
       status.sat_out.sit(until - @now)
     }
-
-    if until == problem.fades_at { status.sat_out.halve() }
   }
 
   @now = until
