@@ -1,6 +1,6 @@
 // What a whole plan has to satisfy. The planner only proposes, and this check decides.
 import ./booking_rules { are_apart, compete, is_allowed, refusal }
-import ./group { Booking, Group, Name }
+import ./group { Booking, Group, Name, Party }
 
 pub fn is_sound(group: Group) -> Bool {
   claim result == has_sound_plan(group)
@@ -11,9 +11,13 @@ pub fn is_sound(group: Group) -> Bool {
 }
 
 fn can_begin(group: Group, booking: Booking) -> Bool {
-  claim result == (is_allowed(group, booking) and waits_its_turn(group, booking))
+  claim result
+    == (is_allowed(group, booking)
+      and may_be_planned(group, booking.party)
+      and waits_its_turn(group, booking))
 
   refusal(group, booking) is none
+    and is_called_for(group, booking.party)
     and booking.starts >= group.as_of
     and group.playing.all((_, under_way) => {
       under_way.expected_end(group.as_of) <= booking.starts
@@ -21,10 +25,21 @@ fn can_begin(group: Group, booking: Booking) -> Bool {
     })
 }
 
+// These rules only bind the plan. Players can still start such a match themselves.
+fn is_called_for(group: Group, party: Party) -> Bool {
+  claim result == may_be_planned(group, party)
+
+  campaign = party.campaign else return group.games.get(party.game)?.campaigns_only == false
+  party.players.any(name => group.hours.get(name)?.campaigns.has(campaign) == true)
+    and not group.played.any(past => past.party.campaign == campaign)
+    and not group.playing.any((_, under_way) => under_way.party.campaign == campaign)
+}
+
 fn clash(one: Booking, other: Booking) -> Bool {
   claim result == not can_both_happen(one, other)
 
-  one.starts < other.ends and other.starts < one.ends and compete(one.party, other.party)
+  (one.party.campaign is not none and one.party.campaign == other.party.campaign)
+    or (one.starts < other.ends and other.starts < one.ends and compete(one.party, other.party))
 }
 
 // ## The same rules, for claims
@@ -32,9 +47,29 @@ fn clash(one: Booking, other: Booking) -> Bool {
 pub spec fn has_sound_plan(group: Group) -> Bool {
   every i in 0..group.plan.size {
     is_allowed(group, group.plan[i])
+      and may_be_planned(group, group.plan[i].party)
       and waits_its_turn(group, group.plan[i])
       and every j in 0..i { can_both_happen(group.plan[i], group.plan[j]) }
   }
+}
+
+spec fn may_be_planned(group: Group, party: Party) -> Bool {
+  match party.campaign {
+    none => group.games.get(party.game) is some(game) and not game.campaigns_only
+    some(campaign) =>
+      is_asked_for(group, campaign, party.players) and is_yet_to_begin(group, campaign)
+  }
+}
+
+spec fn is_asked_for(group: Group, campaign: Name, players: [Name]) -> Bool {
+  any player in players {
+    group.hours.get(player) is some(hours) and hours.campaigns.has(campaign)
+  }
+}
+
+spec fn is_yet_to_begin(group: Group, campaign: Name) -> Bool {
+  (every past in group.played { past.party.campaign != campaign })
+    and every _, under_way in group.playing { under_way.party.campaign != campaign }
 }
 
 spec fn waits_its_turn(group: Group, booking: Booking) -> Bool {
@@ -45,7 +80,8 @@ spec fn waits_its_turn(group: Group, booking: Booking) -> Bool {
 }
 
 spec fn can_both_happen(one: Booking, other: Booking) -> Bool {
-  one.ends <= other.starts or other.ends <= one.starts or are_apart(one.party, other.party)
+  (one.party.campaign is none or one.party.campaign != other.party.campaign)
+    and (one.ends <= other.starts or other.ends <= one.starts or are_apart(one.party, other.party))
 }
 
 // ## The harm that those rules are there to prevent
@@ -86,4 +122,12 @@ pub proof fn nobody_misses_their_story(group: Group, i: Size, name: Name, regula
     and if campaign.regulars.has(regular) and not campaign.permissions.has(regular) {
       group.plan[i].party.players.has(regular)
     }
+}
+
+pub proof fn no_story_is_booked_twice_in_a_night(group: Group, name: Name, i: Size, j: Size) {
+  require has_sound_plan(group), i < group.plan.size, j < group.plan.size
+  require group.plan[i].party.campaign == name
+
+  claim if group.plan[j].party.campaign == name { i == j }
+  claim every begun in group.played + group.playing.values() { begun.party.campaign != name }
 }
