@@ -14,6 +14,8 @@ const longest_extension = 12h
 
 // Brings all but the plan up to the present minute.
 pub fn catch_up(edit group: Group, time: Moment) {
+  claim has_only_aged(old group, group)
+
   now = time.round_down(1m)
 
   // What's sat out after a week begins isn't halved. Hours never reach into a second new week.
@@ -34,9 +36,27 @@ pub fn catch_up(edit group: Group, time: Moment) {
   group.hours.retain((_, hours) => hours.hard_stop + memory > now)
 }
 
+// Time changes only the plan and what's been sat out, and ends or forgets what's long past.
+pub spec fn has_only_aged(was: Group, now: Group) -> Bool {
+  Group { players, hours, as_of, playing, played, plan, .. } = now
+  identical(now, Group { ..was, players, hours, as_of, playing, played, plan })
+    and has_same_accounts(was, now)
+    and (every id, under_way in playing { was.playing.get(id) == under_way })
+    and (every name, kept in hours { was.hours.get(name) == kept })
+    and every name, given in was.hours { hours.has(name) or given.hard_stop + memory <= as_of }
+}
+
+spec fn has_same_accounts(was: Group, now: Group) -> Bool {
+  (every name, player in was.players { now.players.get(name)?.account == player.account })
+    and every name, _ in now.players { was.players.has(name) }
+}
+
 // Counts the time since `as_of`. No match has started or been finished in it, and nobody's hours
 // have changed, so hours that are entered late earn nothing.
 fn count_sitting_out(edit group: Group, now: Moment) {
+  claim identical(group, Group { ..old group, players: group.players })
+  claim has_same_accounts(old group, group)
+
   since = group.as_of
   others_play_until = playing_until(group.playing, since, now, _ => true)
   for name, edit player in group.players {

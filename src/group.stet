@@ -4,6 +4,7 @@ part games, campaigns, hours, bookings
 import codec
 import error
 import sha256
+import ./match_rules
 import ./sitting_out { SatOut }
 
 pub const max_players = 24

@@ -10,6 +10,7 @@ import ./planner
 pub fn refresh(edit group: Group, time: Moment) {
   claim has_sound_plan(group)
   claim group.as_of == time.round_down(1m)
+  claim evening.has_only_aged(old group, group)
 
   before = copy group
   evening.catch_up(edit group, time)

@@ -6,6 +6,7 @@ import server/http { Request, Response, SignedIn }
 import server/saved_state { Tx }
 import server/store
 import ./group { Group, Name }
+import ./match_rules
 import ./plan_rules
 import ./schedule
 
@@ -37,6 +38,14 @@ pub State is saved_state.Stored {
 
     kept_plans_are_sound = tx.keeps_rule("a saved plan follows every rule", plans_are_sound)
     proved require kept_plans_are_sound
+
+    matches_follow_on = groups.all_changes(before.groups, (_, was, now) => {
+      if now is some(group) { match_rules.follow_on(was, group) } else { true }
+    })
+
+    kept_matches_follow_on =
+      tx.keeps_rule("a match starts by the rules, and gains no player", matches_follow_on)
+    proved require kept_matches_follow_on
 
     by_a_player = groups.all_changes(before.groups, (_, was, now) => {
       was?.name_of(tx.user_id) is not none or now?.name_of(tx.user_id) is not none

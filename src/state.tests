@@ -1,5 +1,6 @@
 // These tests break each rule in `State.rules` on purpose, since the routes never do.
-import ./group { Booking, Campaign, Game, Hours, Party, Player }
+import ./group { Booking, Campaign, Game, Hours, Player }
+import ./samples { add_campaign, add_game, group_of, minute, party }
 
 // Ann and Bo, who have a campaign. Each one's account is the same as their name.
 fn friends() -> Group {
@@ -46,8 +47,12 @@ test "only a player can set their own hours" {
 }
 
 test "a saved plan follows every rule" {
-  party = Party { game: "quest", players: ["ann"] }
-  booking = Booking { party, starts: Moment.epoch(), ends: Moment.epoch() + 1h }
+  booking = Booking {
+    party: party("quest", ["ann"]),
+    starts: Moment.epoch(),
+    ends: Moment.epoch() + 1h,
+  }
+
   for (hard_stop, fits) in [(60m, true), (59m, false)] {
     hours = Hours { from: Moment.epoch(), hard_stop: Moment.epoch() + hard_stop }
     expect fits == may_edit("ann", group => {
@@ -64,4 +69,43 @@ fn add_groups(edit state: State, count: Int) {
 test "an account is in at most 50 groups" {
   expect is_allowed("ann", state => add_groups(edit state, 49))
   expect not is_allowed("ann", state => add_groups(edit state, 50))
+}
+
+// ## During an evening
+
+fn quest(players: List<Name>, campaign: Name? = none) -> Booking {
+  Booking { party: party("quest", players, campaign), starts: minute(0), ends: minute(60) }
+}
+
+// Ann hosts Bo and Cy. Bo has just begun a session of a campaign that he has with Cy.
+fn under_way() -> Group {
+  var group = group_of(["ann", "bo", "cy"], 0, 120)
+  add_game(edit group, "quest", [1, 2], 60)
+  add_campaign(edit group, "saga", "quest", 60, ["bo", "cy"])
+  for name in ["bo", "cy"] { group.set_permission(name, "saga", minute(120)) }
+  group.playing["m"] = quest(["bo"], "saga")
+  Group { ..group, as_of: minute(0) }
+}
+
+// Returns the rule that this account would break by making the edit to `under_way`.
+fn broken_rule(account: Str, make_edit: fn(edit Group) fails error.Error) -> Text? {
+  var before = State {}, group = under_way()
+  before.groups.put("g", group)
+  make_edit(edit group)
+  var after = copy before, tx = saved_state.fake_tx(account, minute(0))
+  after.groups.put("g", group)
+  saved_state.run_rules(before, after, edit tx)
+  tx.broken_rule.map(rule => "{rule}")
+}
+
+test "a match starts by the rules, and gains no player" {
+  rule = "a match starts by the rules, and gains no player"
+  expect broken_rule("cy", group => group.playing["n"] = quest(["ann", "cy"])) is none
+  expect broken_rule("bo", group => group.playing["m"].ends = minute(180)) is none
+
+  expect broken_rule("cy", group => group.playing["n"] = quest(["bo", "cy"])) == rule
+  expect broken_rule("cy", group => group.playing["n"] = quest(["cy"], "saga")) == rule
+  expect broken_rule("cy", group => group.playing["n"] = quest([])) == rule
+  expect broken_rule("ann", group => group.playing["m"].party.players.push("ann")) == rule
+  expect broken_rule("bo", group => group.playing["m"].starts = minute(-10)) == rule
 }
