@@ -20,9 +20,7 @@ pub fn Booking.expected_end(self, now: Moment) -> Moment {
 
 fn Group.drop_from_matches(edit self, name: Name) {
   claim identical(self, Group { ..old self, playing: @playing, played: @played })
-  claim every id, under_way in @playing {
-    (old @playing).get(id) is some(earlier) and match_rules.goes_on_as(earlier, under_way)
-  }
+  claim match_rules.all_go_on(old self, self)
 
   for _, edit under_way in @playing { under_way.party.players.retain(player => player != name) }
   for edit past in @played { past.party.players.retain(player => player != name) }

@@ -80,8 +80,29 @@ pub fn Group.end_campaign(edit self, me: Name, name: Name) {
 }
 
 fn Campaign.drop_regular(edit self, name: Name) {
+  claim @has_lost_only(old self, name)
+
   @regulars.retain(regular => regular != name)
   @permissions.swap_remove(name)
+}
+
+spec fn Campaign.has_lost_only(self, earlier: Campaign, name: Name) -> Bool {
+  opaque
+
+  every other: Name {
+    other == name
+      or (@regulars.has(other) == earlier.regulars.has(other)
+        and @permissions.get(other) == earlier.permissions.get(other))
+  }
+}
+
+fn Group.drop_from_campaigns(edit self, player: Name) {
+  claim identical(self, Group { ..old self, campaigns: @campaigns })
+  claim every name, campaign in @campaigns {
+    (old @campaigns).get(name) is some(earlier) and campaign.has_lost_only(earlier, player)
+  }
+
+  for _, edit campaign in @campaigns { campaign.drop_regular(player) }
 }
 
 fn Group.drop_empty_campaigns(edit self) {

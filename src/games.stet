@@ -44,3 +44,13 @@ pub fn Group.set_owned(edit self, me: Name, name: Name, is_owned: Bool) {
   edit game = @games.get(name) else fail error.not_found()
   if is_owned { game.owners.push_unique(me) } else { game.owners.retain(owner => owner != me) }
 }
+
+fn Group.drop_from_games(edit self, player: Name) {
+  claim identical(self, Group { ..old self, games: @games })
+  claim every name, game in @games {
+    (old @games).get(name) is some(earlier)
+      and game.owners == earlier.owners.filter(owner => owner != player)
+  }
+
+  for _, edit game in @games { game.owners.retain(owner => owner != player) }
+}

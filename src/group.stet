@@ -5,6 +5,7 @@ import codec
 import error
 import sha256
 import ./match_rules
+import ./player_rules
 import ./sitting_out { SatOut }
 
 pub const max_players = 24
@@ -108,10 +109,23 @@ pub fn Group.dismiss(edit self, me: Name, name: Name) {
 }
 
 pub fn Group.remove_player(edit self, name: Name) {
+  claim every other: Name {
+    @players.get(other) == if other == name { none } else { (old @players).get(other) }
+  }
+
+  claim every account: Text { player_rules.respects_owners(old self, self, account) }
+  claim every account: Text { player_rules.respects_regulars(old self, self, account) }
+  claim every other, _ in old @hours { other == name or @hours.has(other) }
+  claim every other, hours in @hours {
+    (old @hours).get(other) is some(earlier) and player_rules.is_unchanged(earlier, hours, self)
+  }
+
+  claim match_rules.all_go_on(old self, self)
+
   @players.retain((other, _) => other != name)
   @invitations.clear()  // They may have kept a spare code.
-  for _, edit game in @games { game.owners.retain(owner => owner != name) }
-  for _, edit campaign in @campaigns { campaign.drop_regular(name) }
+  @drop_from_games(name)
+  @drop_from_campaigns(name)
   @drop_empty_campaigns()
   @clear_hours(name)
   @drop_from_matches(name)

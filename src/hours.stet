@@ -42,6 +42,17 @@ pub fn Group.set_hours(edit self, me: Name, take given: Hours, now: Moment) {
 pub fn Group.clear_hours(edit self, name: Name) { @hours.retain((other, _) => other != name) }
 
 fn Group.drop_stale_wishes(edit self) {
+  claim identical(self, Group { ..old self, hours: @hours })
+  claim every name, _ in old @hours { @hours.has(name) }
+  claim every name, hours in @hours {
+    (old @hours).get(name) is some(earlier)
+      and hours == Hours {
+        ..earlier,
+        games: earlier.games.filter(game => @games.has(game)),
+        campaigns: earlier.campaigns.filter(campaign => @campaigns.has(campaign)),
+      }
+  }
+
   for _, edit hours in @hours {
     hours.games.retain(name => @games.has(name))
     hours.campaigns.retain(name => @campaigns.has(name))

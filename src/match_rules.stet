@@ -42,8 +42,15 @@ pub spec fn have_followed_on(was: Group?, now: Group) -> Bool {
   }
 }
 
+// No match has started.
+pub spec fn all_go_on(was: Group, now: Group) -> Bool {
+  every id, under_way in now.playing {
+    was.playing.get(id) is some(earlier) and goes_on_as(earlier, under_way)
+  }
+}
+
 // Its end may move, and it may lose a player who leaves the group.
-pub spec fn goes_on_as(earlier: Booking, later: Booking) -> Bool {
+spec fn goes_on_as(earlier: Booking, later: Booking) -> Bool {
   later.starts == earlier.starts
     and later.party.game == earlier.party.game
     and later.party.campaign == earlier.party.campaign

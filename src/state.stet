@@ -8,6 +8,7 @@ import server/store
 import ./group { Group, Name }
 import ./match_rules
 import ./plan_rules
+import ./player_rules { respects_hours, respects_owners, respects_regulars }
 import ./schedule
 
 const max_groups_per_account = 50
@@ -53,15 +54,19 @@ pub State is saved_state.Stored {
 
     tx.guard_rule("only its players can change a group", by_a_player)
 
-    tx.guard_rule(
-      "only a regular can give their permission or their place",
-      all_edits(before, after, (was, now) => respects_regulars(was, now, tx.user_id)),
-    )
+    (account, time) = (tx.user_id, tx.now)
+    own_places = all_edits(before, after, (was, now) => respects_regulars(was, now, account))
+    kept_own_places =
+      tx.keeps_rule("only a regular can give their permission or their place", own_places)
+    proved require kept_own_places
 
-    tx.guard_rule(
-      "only a player can set their own hours",
-      all_edits(before, after, (was, now) => respects_hours(was, now, tx.user_id)),
-    )
+    own_hours = all_edits(before, after, (was, now) => respects_hours(was, now, account, time))
+    kept_own_hours = tx.keeps_rule("only a player can change their own hours and wishes", own_hours)
+    proved require kept_own_hours
+
+    own_copies = all_edits(before, after, (was, now) => respects_owners(was, now, account))
+    kept_own_copies = tx.keeps_rule("only a player can say what they own", own_copies)
+    proved require kept_own_copies
 
     within_quota = groups.count_by(it => it.account, tx.user_id) <= max_groups_per_account
     tx.guard_rule(
@@ -77,26 +82,5 @@ fn all_edits(before: State, after: State, rule: fn(Group, Group) -> Bool) -> Boo
   after.groups.all_changes(before.groups, (_, was, now) => match (was, now) {
     (some(earlier), some(later)) => rule(earlier, later)
     else => true
-  })
-}
-
-fn respects_hours(was: Group, now: Group, account: Str) -> Bool {
-  now.hours.all((name, hours) => {
-    earlier = was.hours.get(name)
-    is_same = earlier?.from == hours.from and earlier?.hard_stop == hours.hard_stop
-    is_same or now.players.get(name)?.account == account
-  })
-}
-
-// Whether the other players' places and permissions are as they were, in each campaign that goes
-// on.
-fn respects_regulars(was: Group, now: Group, account: Str) -> Bool {
-  now.campaigns.all((name, campaign) => {
-    earlier = was.campaigns.get(name)
-    now.players.all((other, player) => {
-      is_dropped = earlier?.regulars.has(other) == true and not campaign.regulars.has(other)
-      is_same = campaign.permissions.get(other) == earlier?.permissions.get(other)
-      player.account == account or (is_same and not is_dropped)
-    })
   })
 }

@@ -83,6 +83,9 @@ fn under_way() -> Group {
   add_game(edit group, "quest", [1, 2], 60)
   add_campaign(edit group, "saga", "quest", 60, ["bo", "cy"])
   for name in ["bo", "cy"] { group.set_permission(name, "saga", minute(120)) }
+  add_game(edit group, "chess", [2], 30, :own_copy, ["cy"])
+  group.hours["cy"].games = ["chess", "quest"]
+  group.hours["cy"].campaigns = ["saga"]
   group.playing["m"] = quest(["bo"], "saga")
   Group { ..group, as_of: minute(0) }
 }
@@ -108,4 +111,34 @@ test "a match starts by the rules, and gains no player" {
   expect broken_rule("cy", group => group.playing["n"] = quest([])) == rule
   expect broken_rule("ann", group => group.playing["m"].party.players.push("ann")) == rule
   expect broken_rule("bo", group => group.playing["m"].starts = minute(-10)) == rule
+}
+
+test "only a player can change their own hours and wishes" {
+  rule = "only a player can change their own hours and wishes"
+  for (account, broken) in [("cy", none), ("ann", some(rule))] {
+    expect broken_rule(account, group => group.clear_hours("cy")) == broken
+    expect broken_rule(account, group => group.hours["cy"].from = minute(1)) == broken
+    expect broken_rule(account, group => group.hours["cy"].hard_stop = minute(121)) == broken
+    expect broken_rule(account, group => group.hours["cy"].games = []) == broken
+    expect broken_rule(account, group => group.hours["cy"].games.reverse()) == broken
+    expect broken_rule(account, group => group.hours["cy"].campaigns = []) == broken
+    expect broken_rule(account, group => group.hours["cy"].nothing_else = true) == broken
+  }
+
+  // A wish goes with its game or its campaign, and hours go with their player.
+  expect broken_rule("bo", group => group.remove_game("chess")) is none
+  expect broken_rule("ann", group => group.end_campaign("ann", "saga")) is none
+  expect broken_rule("ann", group => group.dismiss("ann", "cy")) is none
+}
+
+test "only a player can say what they own" {
+  rule = "only a player can say what they own"
+  for (account, broken) in [("cy", none), ("ann", some(rule))] {
+    expect broken_rule(account, group => group.set_owned("cy", "quest", true)) == broken
+    expect broken_rule(account, group => group.set_owned("cy", "chess", false)) == broken
+    expect broken_rule(account, group => add_game(edit group, "golf", [2], 30, :own_copy, ["cy"]))
+      == broken
+  }
+
+  expect broken_rule("ann", group => group.set_owned("zed", "quest", true)) == rule
 }

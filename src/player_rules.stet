@@ -1,0 +1,55 @@
+// What one account may change of what belongs to the other players. State.rules holds every change
+// to these, so they call none of the code that makes changes.
+import ./group { Campaign, Game, Group, Hours, Name }
+
+// Whether the other players' hours and wishes are as they were, unless they're long past or their
+// player has gone.
+pub fn respects_hours(was: Group, now: Group, account: Str, time: Moment) -> Bool {
+  now.hours.all((name, hours) => {
+    is_theirs(now, name, account)
+      or (was.hours.get(name) is some(earlier) and is_unchanged(earlier, hours, now))
+  })
+    and was.hours.all((name, hours) => {
+      now.hours.has(name)
+        or is_theirs(now, name, account)
+        or not now.players.has(name)
+        or hours.hard_stop + 12h <= time
+    })
+}
+
+// A wish may go with its game or its campaign.
+pub fn is_unchanged(earlier: Hours, later: Hours, group: Group) -> Bool {
+  Hours { from, hard_stop, games, campaigns, nothing_else } = earlier
+  (later.from == from and later.hard_stop == hard_stop and later.nothing_else == nothing_else)
+    and (later.games == games or later.games == games.filter(name => group.games.has(name)))
+    and (later.campaigns == campaigns
+      or later.campaigns == campaigns.filter(name => group.campaigns.has(name)))
+}
+
+// Whether the other players own just what they did, of the games that the group still has.
+pub fn respects_owners(was: Group, now: Group, account: Str) -> Bool {
+  now.games.all((name, game) => {
+    earlier = was.games.get(name)
+    game.owners.all(owner => earlier?.owners.has(owner) == true or is_theirs(now, owner, account))
+      and now.players.all((other, player) => {
+        player.account == account or earlier?.owners.has(other) != true or game.owners.has(other)
+      })
+  })
+}
+
+// Whether the other players' places and permissions are as they were, in each campaign that goes
+// on.
+pub fn respects_regulars(was: Group, now: Group, account: Str) -> Bool {
+  now.campaigns.all((name, campaign) => {
+    earlier = was.campaigns.get(name)
+    now.players.all((other, player) => {
+      is_dropped = earlier?.regulars.has(other) == true and not campaign.regulars.has(other)
+      is_same = campaign.permissions.get(other) == earlier?.permissions.get(other)
+      player.account == account or (is_same and not is_dropped)
+    })
+  })
+}
+
+fn is_theirs(group: Group, name: Name, account: Str) -> Bool {
+  group.players.get(name)?.account == account
+}
