@@ -56,6 +56,7 @@ pub fn State.remove_member(edit self, edit tx: Tx, _member_id: Str) {
     schedule.refresh(edit group, tx.now)
     before = copy group
     group.remove_player(group.name_of(tx.user_id) else panic("the index lists only its players"))
+    prove respects_hours(stored, group, tx.user_id, tx.now)
     @save(id, before, group)
   }
 }

@@ -121,6 +121,7 @@ pub fn Group.remove_player(edit self, name: Name) {
   }
 
   claim match_rules.all_go_on(old self, self)
+  claim @invitations.is_empty() and (@host == old @host or name == old @host)
 
   @players.retain((other, _) => other != name)
   @invitations.clear()  // They may have kept a spare code.

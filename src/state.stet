@@ -7,6 +7,7 @@ import server/saved_state { Tx }
 import server/store
 import ./group { Group, Name }
 import ./match_rules
+import ./membership_rules { keeps_outsiders_out, respects_players }
 import ./plan_rules
 import ./player_rules { respects_hours, respects_owners, respects_regulars }
 import ./schedule
@@ -48,13 +49,21 @@ pub State is saved_state.Stored {
       tx.keeps_rule("a match starts by the rules, and gains no player", matches_follow_on)
     proved require kept_matches_follow_on
 
-    by_a_player = groups.all_changes(before.groups, (_, was, now) => {
-      was?.name_of(tx.user_id) is not none or now?.name_of(tx.user_id) is not none
+    (account, time) = (tx.user_id, tx.now)
+    by_a_player = groups.all_changes(
+      before.groups,
+      (_, was, now) => keeps_outsiders_out(was, now, account, time),
+    )
+    kept_by_a_player = tx.keeps_rule("only its players can change a group", by_a_player)
+    proved require kept_by_a_player
+
+    by_the_host = groups.all_changes(before.groups, (_, was, now) => {
+      if was is some(group) { respects_players(group, now, account) } else { true }
     })
 
-    tx.guard_rule("only its players can change a group", by_a_player)
+    kept_by_the_host = tx.keeps_rule("only the host decides who else is in a group", by_the_host)
+    proved require kept_by_the_host
 
-    (account, time) = (tx.user_id, tx.now)
     own_places = all_edits(before, after, (was, now) => respects_regulars(was, now, account))
     kept_own_places =
       tx.keeps_rule("only a regular can give their permission or their place", own_places)

@@ -87,6 +87,7 @@ fn under_way() -> Group {
   group.hours["cy"].games = ["chess", "quest"]
   group.hours["cy"].campaigns = ["saga"]
   group.playing["m"] = quest(["bo"], "saga")
+  group.invitations = Map.of_pairs([("expired", minute(0)), ("good", minute(1))])
   Group { ..group, as_of: minute(0) }
 }
 
@@ -141,4 +142,44 @@ test "only a player can say what they own" {
   }
 
   expect broken_rule("ann", group => group.set_owned("zed", "quest", true)) == rule
+}
+
+fn add_zed(edit group: Group, invitation: Str) {
+  group.invitations.swap_remove(invitation)
+  group.players["zed"] = Player { account: "zed" }
+}
+
+test "an outsider can only join, and only by using up a good invitation" {
+  rule = "only its players can change a group"
+  expect broken_rule("zed", group => add_zed(edit group, "good")) is none
+  expect broken_rule("zed", group => add_zed(edit group, each("expired", "made up"))) == rule
+  for change in 0..5 {
+    expect rule == broken_rule("zed", group => {
+      add_zed(edit group, "good")
+      match change {
+        0 => group.title = "Mine"
+        1 => group.remove_game("chess")
+        2 => group.players["bo"].sat_out.sit(1)
+        3 => group.players["zoe"] = Player { account: "zoe" }
+        else => group.invitations["spare"] = minute(1)
+      }
+    })
+  }
+
+  expect not is_allowed("ann", state => state.groups.put("new", friends()))
+}
+
+test "only the host decides who else is in a group" {
+  rule = "only the host decides who else is in a group"
+  for account in [Name("ann"), Name("bo")] {
+    broken = if account == "ann" { none } else { some(rule) }
+    expect broken_rule(account, group => group.remove_player("cy")) == broken
+    expect broken_rule(account, group => group.invitations["spare"] = minute(1)) == broken
+    expect broken_rule(account, group => add_zed(edit group, "good")) == rule
+    expect broken_rule(account, group => group.players["cy"].account = account) == rule
+    expect broken_rule(account, group => group.host = "bo") == rule
+    expect broken_rule(account, group => group.remove_player(account)) is none
+  }
+
+  expect not is_allowed("bo", state => state.groups.remove("g"))
 }
