@@ -2,7 +2,7 @@
 part of state
 
 pub fn State.group_for(self, caller: SignedIn<Text>, id: Str) -> Group {
-  claim succeeds == (@groups.row(id) is some(group) and group.name_of(caller.id) is not none)
+  claim succeeds == @is_open_to(caller.id, id)
   claim if succeeds { @groups.row(id) is some(group) and identical(result, group) }
 
   group = error.found(@groups.get(id))
@@ -11,11 +11,28 @@ pub fn State.group_for(self, caller: SignedIn<Text>, id: Str) -> Group {
 }
 
 pub fn State.groups_of(self, caller: SignedIn<Text>) -> List<(Text, Group)> {
+  claim every (id, group) in result {
+    @is_open_to(caller.id, id) and identical(@groups.row(id), some(group))
+  }
+
+  claim every i in 1..result.size { result[i - 1].0 < result[i].0 }
+  claim every id: Text {
+    if @is_open_to(caller.id, id) {
+      any (listed, _) in result { listed == id }
+    }
+  }
+
   @groups.all_with_key(it => it.account, caller.id).to_list()
+}
+
+spec fn State.is_open_to(self, account: Str, id: Str) -> Bool {
+  @groups.row(id) is some(group) and any _, player in group.players { player.account == account }
 }
 
 // Returns the new group's id.
 pub fn State.add_group(edit self, edit tx: Tx, take group: Group) -> Text {
+  claim @groups.differs_only_at(old @groups, result) and (old @groups).row(result) is none
+
   id = tx.new_id()
   @groups.insert(id, group)
   id
@@ -28,19 +45,43 @@ pub fn change_group(
   id: Str,
   change: fn(edit Group, Name, edit Tx) -> Response fails error.Error,
 ) -> Response {
-  database.write(request, caller, (state, tx) => {
-    var group = error.found(state.groups.get(id))
-    me = error.found(group.name_of(tx.user_id))
-    schedule.refresh(edit group, tx.now)
-    before = copy group
-    response = change(edit group, me, edit tx)
-    state.save(id, before, group)
-    response
-  })
+  database.write(request, caller, (state, tx) => state.change_group(edit tx, id, change))
+}
+
+fn State.change_group(
+  edit self,
+  edit tx: Tx,
+  id: Str,
+  change: fn(edit Group, Name, edit Tx) -> Response fails error.Error,
+) -> Response {
+  claim if not (old self).is_open_to(old tx.user_id, id) {
+    (fails refusal and identical(refusal, error.not_found()))
+      and identical(self, old self)
+      and identical(tx, old tx)
+  }
+
+  claim @groups.differs_only_at(old @groups, id)
+
+  var group = error.found(@groups.get(id))
+  me = error.found(group.name_of(tx.user_id))
+  spec stored = group
+  schedule.refresh(edit group, tx.now)
+  before = copy group
+  response = change(edit group, me, edit tx)
+  proof player_rules.upkeep_takes_nothing(stored, before, group, tx.user_id, tx.now)
+  @save(id, before, group)
+  response
 }
 
 // The only way in for someone who isn't in the group yet.
 pub fn State.join_group(edit self, tx: Tx, id: Str, code: Str, name: Name) -> Group {
+  claim if not ((old @groups).row(id) is some(group) and group.has_invitation(code, tx.now)) {
+    (fails refusal and identical(refusal, error.not_found())) and identical(self, old self)
+  }
+
+  claim if succeeds { @is_open_to(tx.user_id, id) }
+  claim @groups.differs_only_at(old @groups, id)
+
   before = copy error.found(@groups.get(id))
   var group = copy before
   group.join(code, name, tx.user_id, tx.now)

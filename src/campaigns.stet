@@ -66,6 +66,12 @@ pub fn Group.set_permission(edit self, me: Name, name: Name, until: Moment?) {
 }
 
 pub fn Group.quit_campaign(edit self, me: Name, name: Name) {
+  claim if @players.get(me) is some(player) {
+    player_rules.respects_regulars(old self, self, player.account)
+  }
+
+  claim player_rules.has_same_hours(old self, self)
+
   edit campaign = @campaigns.get(name) else fail error.not_found()
   campaign.check_is_regular(me)
   campaign.drop_regular(me)

@@ -86,7 +86,19 @@ pub fn Group.invite(edit self, me: Name, code: Str, now: Moment) -> Moment {
   expires
 }
 
+pub spec fn Group.has_invitation(self, code: Str, now: Moment) -> Bool {
+  @invitations.get(hash_of(code)) is some(expires) and now < expires
+}
+
 pub fn Group.join(edit self, code: Str, name: Name, account: Str, now: Moment) {
+  claim succeeds
+    == ((old self).has_invitation(code, now)
+      and old @players.size < max_players
+      and every other, player in old @players { other != name and player.account != account })
+  claim if succeeds {
+    @players.get(name)?.account == account and not @has_invitation(code, now)
+  }
+
   expires = error.found(@invitations.swap_remove(hash_of(code)))
   if now >= expires { fail error.not_found() }
   if @name_of(account) is not none { fail error.conflict(code: "already_joined") }
@@ -115,11 +127,7 @@ pub fn Group.remove_player(edit self, name: Name) {
 
   claim every account: Text { player_rules.respects_owners(old self, self, account) }
   claim every account: Text { player_rules.respects_regulars(old self, self, account) }
-  claim every other, _ in old @hours { other == name or @hours.has(other) }
-  claim every other, hours in @hours {
-    (old @hours).get(other) is some(earlier) and player_rules.is_unchanged(earlier, hours, self)
-  }
-
+  claim player_rules.has_same_hours(old self, self)
   claim match_rules.all_go_on(old self, self)
   claim @invitations.is_empty() and (@host == old @host or name == old @host)
 

@@ -3,9 +3,11 @@ import json
 import tasks
 import server/access_test { Customer }
 import server/request_search
-import server/scenarios { day, move_clock, power_loss, start, wait }
+import server/scenarios { Reply, TestClient, anonymous, day, move_clock, power_loss, start, wait }
+import server/two_worlds
 import ./helpers {
-  Five, at, five_friends, set_clock, friend, hours, make_group, party_json, sign_up, with_server,
+  Five, at, five_friends, set_clock, accept, friend, hours, make_group, new_code, party_json,
+  sign_up, with_server,
 }
 
 const first_four = `{"game":"heist","players":["ann","bo","cy","di"]}`
@@ -116,6 +118,58 @@ test "each route keeps groups apart" with scenarios {
 
   // An invitation works for whoever holds its code.
   access_test.run(with_server, set_up_customer, [:shared_input("POST /groups/:id/players", "code")])
+}
+
+// Sets up a game and a campaign under the same names in any group, and starts a session.
+fn begin_an_evening(client: TestClient, group: Str, name: Str) -> Reply {
+  players: List<Text> = [name]
+  campaign = json.object().put("game", "quest").put("minutes", 60).put("regulars", players)
+  session = json.object().put("game", "quest").put("campaign", "saga").put("players", players)
+  replies = [
+    client.put("{group}/games/quest", `{"party_sizes":[1,2],"minutes":30}`),
+    client.put("{group}/games/quest/my-copy", ""),
+    client.put("{group}/campaigns/saga", campaign.finish()),
+    client.put("{group}/tonight/my-hours", hours("09:00", "11:00", ["quest"], ["saga"])),
+  ]
+
+  expect replies.all(reply => reply.status() == 204)
+  client.post("{group}/tonight/matches", session.finish())
+}
+
+test "an outsider can't tell that a group exists" with scenarios {
+  set_time_limit(5m)
+  two_worlds.run(with_server, worlds => {
+    (ann, bo, zed) = (sign_up("ann"), sign_up("bo"), sign_up("zed"))
+    made = worlds.secretly(owner: ann, outsiders: [zed, anonymous()], () => {
+      reply = ann.post("/groups", `{"title":"Friends","my_name":"ann"}`)
+      group = "/groups/{reply.text_at("id")}"
+      expect accept(bo, group, new_code(ann, group), "bo").status() == 201
+      expect begin_an_evening(ann, group, "ann").status() == 201
+      reply
+    })
+
+    _ = accept(zed, "/groups/{made.text_at("id")}", "a guess", "ann")
+    _ = begin_an_evening(zed, make_group(zed, "ann"), "ann")
+  })
+}
+
+test "what a group does is hidden from someone it removed, who's in another with its host"
+    with scenarios {
+  set_time_limit(5m)
+  two_worlds.run(with_server, worlds => {
+    ann = sign_up("ann")
+    hidden = make_group(ann, "ann")
+    (bo, spare) = (friend(ann, hidden, "bo"), new_code(ann, hidden))
+    expect ann.delete("{hidden}/players/bo").status() == 204
+    shared = make_group(bo, "bo")
+    expect accept(ann, shared, new_code(bo, shared), "ann").status() == 201
+    started =
+      worlds.secretly(owner: ann, outsiders: [bo], () => begin_an_evening(ann, hidden, "ann"))
+
+    _ = accept(bo, hidden, spare, "bo")
+    _ = bo.post("{hidden}/tonight/matches/{started.text_at("id")}/finish", "")
+    _ = begin_an_evening(ann, shared, "ann")
+  })
 }
 
 test "no sequence of requests breaks a rule" (seed: request_search.Seed) with scenarios {

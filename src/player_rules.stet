@@ -1,5 +1,6 @@
 // What one account may change of what belongs to the other players. State.rules holds every change
 // to these, so they call none of the code that makes changes.
+import ./evening { has_only_aged }
 import ./group { Campaign, Game, Group, Hours, Name }
 
 // Whether the other players' hours and wishes are as they were, unless they're long past or their
@@ -7,7 +8,8 @@ import ./group { Campaign, Game, Group, Hours, Name }
 pub fn respects_hours(was: Group, now: Group, account: Str, time: Moment) -> Bool {
   now.hours.all((name, hours) => {
     is_theirs(now, name, account)
-      or (was.hours.get(name) is some(earlier) and is_unchanged(earlier, hours, now))
+      or (was.hours.get(name) is some(earlier)
+        and is_unchanged(earlier, hours, now.games, now.campaigns))
   })
     and was.hours.all((name, hours) => {
       now.hours.has(name)
@@ -18,12 +20,17 @@ pub fn respects_hours(was: Group, now: Group, account: Str, time: Moment) -> Boo
 }
 
 // A wish may go with its game or its campaign.
-pub fn is_unchanged(earlier: Hours, later: Hours, group: Group) -> Bool {
+fn is_unchanged(
+  earlier: Hours,
+  later: Hours,
+  all_games: Map<Name, Game>,
+  all_campaigns: Map<Name, Campaign>,
+) -> Bool {
   Hours { from, hard_stop, games, campaigns, nothing_else } = earlier
   (later.from == from and later.hard_stop == hard_stop and later.nothing_else == nothing_else)
-    and (later.games == games or later.games == games.filter(name => group.games.has(name)))
+    and (later.games == games or later.games == games.filter(name => all_games.has(name)))
     and (later.campaigns == campaigns
-      or later.campaigns == campaigns.filter(name => group.campaigns.has(name)))
+      or later.campaigns == campaigns.filter(name => all_campaigns.has(name)))
 }
 
 // Whether the other players own just what they did, of the games that the group still has.
@@ -52,4 +59,27 @@ pub fn respects_regulars(was: Group, now: Group, account: Str) -> Bool {
 
 fn is_theirs(group: Group, name: Name, account: Str) -> Bool {
   group.players.get(name)?.account == account
+}
+
+// ## For proofs
+
+// Of the players who are still in the group.
+pub spec fn has_same_hours(was: Group, now: Group) -> Bool {
+  (every name, _ in was.hours { now.hours.has(name) or not now.players.has(name) })
+    and every name, hours in now.hours {
+      was.hours.get(name) is some(earlier)
+        and is_unchanged(earlier, hours, now.games, now.campaigns)
+    }
+}
+
+// A change begins by bringing the group up to the present, and these rules allow that.
+pub proof fn upkeep_takes_nothing(was: Group, aged: Group, now: Group, account: Str, time: Moment) {
+  require has_only_aged(was, aged)
+
+  claim if aged.as_of <= time
+      and (has_same_hours(aged, now) or respects_hours(aged, now, account, time)) {
+    respects_hours(was, now, account, time)
+  }
+
+  claim if respects_regulars(aged, now, account) { respects_regulars(was, now, account) }
 }

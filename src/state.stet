@@ -1,5 +1,5 @@
 // The stored data, and the rules that every change to it has to follow.
-part access
+part access, privacy
 
 import error
 import server/http { Request, Response, SignedIn }
@@ -18,6 +18,11 @@ pub data GroupIndexes { account: store.Index<Text> }
 
 pub GroupIndexes is store.Indexes<Text, Group> {
   fn add_keys(edit self, _id: Text, group: Group) {
+    claim every key: Text {
+      @account.has(key)
+        == ((old @account).has(key) or any _, player in group.players { player.account == key })
+    }
+
     for _, player in group.players { @account.add(player.account) }
   }
 }
