@@ -38,7 +38,14 @@ pub fn SatOut.halve(edit self) {
 }
 
 // When the first week after this time begins.
-pub fn next_fade(time: Moment) -> Moment { time.round_down(week) + week }
+pub fn next_fade(time: Moment) -> Moment {
+  // 1970 began on a Thursday. Times are cut off some 18,000 years either side of it.
+  claim if time.seconds().abs() < 1 << 39 {
+    time < result and result - time <= 168h and result.micros() % (168 * 3_600_000_000) == 0
+  }
+
+  time.round_down(week) + week
+}
 
 const week = 24h * 7
 
