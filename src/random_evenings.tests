@@ -3,7 +3,9 @@
 import random
 import ./booking_rules { refusal }
 import ./evening
+import ./fairness
 import ./group { Access, Booking, Group, Name, Party }
+import ./plan_rules
 import ./planner
 import ./samples { add_campaign, add_game, add_player, group_of, minute, thursday }
 import ./schedule
@@ -127,7 +129,7 @@ fn sat_out_by(group: Group, matches: [Booking], name: Name, time: Moment) -> (In
   (streak, total)
 }
 
-fn expect_fair_seats(group: Group) {
+fn has_fair_seats(group: Group) -> Bool {
   matches = matches_ahead(group)
   for booking in group.plan.filter(it => it.party.campaign is none) {
     for name in names {
@@ -142,11 +144,13 @@ fn expect_fair_seats(group: Group) {
         var instead = copy booking
         instead.party.players[seat] = name
         if refusal(group, instead) is not none { continue }
-        expect sat_out_by(group, matches, name, booking.starts)
-          <= sat_out_by(group, matches, holder, booking.starts)
+        right = sat_out_by(group, matches, name, booking.starts)
+        if right > sat_out_by(group, matches, holder, booking.starts) { return false }
       }
     }
   }
+
+  true
 }
 
 fn plays_during(booking: Booking, name: Name, starts: Moment, ends: Moment) -> Bool {
@@ -180,7 +184,7 @@ fn could_book(group: Group, game: Name, players: List<Name>, starts: Moment) -> 
 
 // Nobody is idle for a whole match while they've a better right to a seat than one of its players,
 // if any game could have seated them in that player's place, or along with the whole party.
-fn expect_no_lost_turns(group: Group) {
+fn loses_no_turn(group: Group) -> Bool {
   matches = matches_ahead(group)
   for booking in group.plan.filter(it => it.party.campaign is none) {
     Booking { party, starts, ends } = booking
@@ -192,16 +196,20 @@ fn expect_no_lost_turns(group: Group) {
       everyone = party.players + [name]
       for game in games {
         for holder in behind {
-          expect not could_book(group, game, everyone.filter(other => other != holder), starts)
+          if could_book(group, game, everyone.filter(other => other != holder), starts) {
+            return false
+          }
         }
 
         for (one, other) in splits(everyone) {
           if not could_book(group, game, one, starts) { continue }
-          expect not other.is_empty() and not could_book(group, game, other, starts)
+          if other.is_empty() or could_book(group, game, other, starts) { return false }
         }
       }
     }
   }
+
+  true
 }
 
 // An empty plan is sound and fair, so try every party to see that none was possible.
@@ -252,8 +260,8 @@ fn play_out(edit rng: random.Rng, take group: Group, steps: Int) {
     before = if step == 0 { Group { ..group, hours: Map() } } else { copy group }
     act(edit rng, edit group, "{step}")
     schedule.revise(edit group, before)
-    expect_fair_seats(group)
-    expect_no_lost_turns(group)
+    expect has_fair_seats(group)
+    expect loses_no_turn(group)
     if group.plan.is_empty() { expect_nothing_possible(group) }
   }
 }
@@ -283,8 +291,27 @@ test "a saved plan is only kept if it's fair, however it came about" (seed: u32)
     var group = planned_from(group_with_a_favorite(edit rng), minute(0))
     for _, edit player in group.players { player.sat_out = random_sat_out(edit rng) }
     schedule.refresh(edit group, minute(0))
-    expect_fair_seats(group)
-    expect_no_lost_turns(group)
+    expect has_fair_seats(group)
+    expect loses_no_turn(group)
+  }
+}
+
+test "the check of fairness agrees with the model, on fair plans and unfair ones" (seed: u32) {
+  set_time_limit(120s)
+  var rng = random.new(seed), fair = 0, unfair = 0
+  while min(fair, unfair) < 5 {
+    drawn = if rng.below(2) == 0 { random_group(edit rng) } else { group_with_a_favorite(edit rng) }
+    var group =
+      planned_from(drawn, minute(if rng.below(2) == 0 { 0 } else { thursday - 1 - rng.below(90) }))
+    group.plan.retain(_ => rng.below(6) > 0)
+    for name in some_of(edit rng, names, 30) {
+      group.players[name].sat_out = random_sat_out(edit rng)
+    }
+
+    expect plan_rules.is_sound(group)
+    verdict = fairness.is_fair(group)
+    expect verdict == (has_fair_seats(group) and loses_no_turn(group))
+    if verdict { fair += 1 } else { unfair += 1 }
   }
 }
 
@@ -293,8 +320,8 @@ test "an evening that goes as booked keeps its plan and is fair, even into Thurs
   var rng = random.new(seed)
   begins = minute(each(0, thursday - 1 - rng.below(90)))
   first = planned_from(group_with_a_favorite(edit rng), begins)
-  expect_fair_seats(first)
-  expect_no_lost_turns(first)
+  expect has_fair_seats(first)
+  expect loses_no_turn(first)
   var group = copy first
   for minutes in 0..=300 by 5 {
     now = begins + 1m * minutes
