@@ -1,3 +1,4 @@
+import ./fairness
 import ./plan_rules
 import ./samples { add_campaign, add_game, add_player, group_of, minute, thursday }
 
@@ -5,7 +6,7 @@ import ./samples { add_campaign, add_game, add_player, group_of, minute, thursda
 fn plan(group: Group) -> List<Text> {
   var planned = Group { ..group, as_of: minute(0) }
   planned.plan = propose(planned)
-  expect plan_rules.is_sound(planned)
+  expect plan_rules.is_sound(planned) and fairness.is_fair(planned)
   planned.plan.map(booking => {
     Party { game, campaign, players } = booking.party
     "{(booking.starts - minute(0)) / 1m} {campaign else game}: {players.join(" ")}"
@@ -217,7 +218,8 @@ test "no turn is lost, wherever the work for looking ahead runs out" {
     var draft = Draft.new(problem, group), search = Search { work_left }
     search.book_rounds(problem, edit draft)
     group.plan = draft.slots().map(slot => problem.booking(slot))
-    expect is_fair(group) and group.plan.last()?.ends == minute(120)
+    expect plan_rules.is_sound(group) and fairness.is_fair(group)
+    expect group.plan.last()?.ends == minute(120)
   }
 }
 

@@ -120,14 +120,3 @@ fn Problem.booking(self, slot: Slot) -> Booking {
     ends: @as_of + 1m * slot.ends,
   }
 }
-
-fn Problem.slot(self, booking: Booking) -> Slot {
-  Booking { party, starts, ends } = booking
-  Slot {
-    offer: @offers.find_where(offer => offer.name == party.game) else panic("the plan is sound"),
-    request: @requests.find_where(request => party.campaign == request.name),
-    crew: @crew(party.players),
-    starts: (starts - @as_of) / 1m,
-    ends: (ends - @as_of) / 1m,
-  }
-}

@@ -1,6 +1,8 @@
 // Keeps a group's plan in step with its evening. A fair plan stands for as long as things go as
 // they were booked, and anything else replans the rest.
 import ./evening
+import ./fair_rules { has_fair_plan }
+import ./fairness
 import ./group { Booking, Group }
 import ./plan_rules { has_sound_plan }
 import ./planner
@@ -8,7 +10,7 @@ import ./planner
 // Brings the group and its plan up to the present minute. Every read and every change begins with
 // this, so an overrun is planned around without anything having to run between requests.
 pub fn refresh(edit group: Group, time: Moment) {
-  claim has_sound_plan(group)
+  claim has_sound_plan(group) and has_fair_plan(group)
   claim group.as_of == time.round_down(1m)
   claim evening.has_only_aged(old group, group)
 
@@ -24,20 +26,22 @@ pub fn refresh(edit group: Group, time: Moment) {
 
 // Every change ends with this.
 pub fn revise(edit group: Group, before: Group) {
-  claim has_sound_plan(group)
+  claim has_sound_plan(group) and has_fair_plan(group)
   claim identical(group, Group { ..old group, plan: group.plan })
 
-  // A booking whose time has passed without its starting makes the plan unsound.
-  stands = goes_as_booked(before, group) and plan_rules.is_sound(group) and planner.is_fair(group)
+  // A booking whose time has passed without its starting makes the plan unsound, and a plan that
+  // an earlier version saved may be unfair.
+  stands = goes_as_booked(before, group) and plan_rules.is_sound(group) and fairness.is_fair(group)
   if not stands { replan(edit group) }
 }
 
 fn replan(edit group: Group) {
-  claim has_sound_plan(group)
+  claim has_sound_plan(group) and has_fair_plan(group)
   claim identical(group, Group { ..old group, plan: group.plan })
 
   group.plan = planner.propose(group)
   if not plan_rules.is_sound(group) { panic("the planner proposed a plan that breaks a rule") }
+  if not fairness.is_fair(group) { panic("the planner proposed a plan that isn't fair") }
 }
 
 // Whether the most that has happened is that a match began or ended just as it was booked.

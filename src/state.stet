@@ -5,6 +5,7 @@ import error
 import server/http { Request, Response, SignedIn }
 import server/saved_state { Tx }
 import server/store
+import ./fairness
 import ./group { Group, Name }
 import ./match_rules
 import ./membership_rules { keeps_outsiders_out, respects_players }
@@ -40,7 +41,7 @@ pub State is saved_state.Stored {
     State { groups } = after  // A new table won't compile until it's listed here.
 
     plans_are_sound = groups.all_changes(before.groups, (_, _, now) => {
-      if now is some(group) { plan_rules.is_sound(group) } else { true }
+      if now is some(group) { plan_rules.is_sound(group) and fairness.is_fair(group) } else { true }
     })
 
     kept_plans_are_sound = tx.keeps_rule("a saved plan follows every rule", plans_are_sound)

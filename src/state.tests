@@ -183,3 +183,14 @@ test "only the host decides who else is in a group" {
 
   expect not is_allowed("bo", state => state.groups.remove("g"))
 }
+
+fn book_ann_while_cy_waits(edit group: Group, minutes: Size) {
+  group.players["cy"].sat_out.sit(minutes)
+  group.plan = [quest(["ann"])]
+}
+
+test "a saved plan is fair" {
+  expect broken_rule("ann", group => book_ann_while_cy_waits(edit group, 0)) is none
+  expect broken_rule("ann", group => book_ann_while_cy_waits(edit group, 1))
+    == "a saved plan follows every rule"
+}
