@@ -19,6 +19,7 @@ None.
 - A seat goes to whoever has sat out longest since their last match, and then to whoever has sat out most in all. Someone who's due at a campaign session before the match would end can't take it.
 - Someone who has a better right to a seat than a player of a planned ordinary match, at its start, isn't left idle for all of it if any one game could then seat them in that player's place, or with the whole party as one party or two. That game may have any length, but has to respect party sizes, access, hours, `nothing_else`, `campaigns_only` and the sessions that are booked for those players.
 - Where that leaves a choice, favorites are weighed against seats, and can win. Even if another game could seat five, four may play their favorite when the fifth has no better right to a seat, or gets another match before theirs ends. So friends who all own a game take turns at it.
+- Friends may be left to wait for a better match, but a new plan has no room for another match without moving one, unless it's cut short.
 - Sitting out is being online without a match while others have one. It carries over to later evenings, and halves each Thursday at 00:00 UTC.
 - A player may be booked for any game that they have access to, unless they say `nothing_else`.
 - Each game says what access to it takes: a copy for every player, one copy in the party, or nothing.

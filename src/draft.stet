@@ -19,8 +19,9 @@ data Draft {
   seated: Crew = 0,           // their players
   booked: List<Slot> = [],    // the earlier rounds
   reserved: List<Slot> = [],  // the campaigns' sessions that are still to come
-  enjoyment: Int = 0,         // of the ordinary matches in `booked`
-  work: Int = 0,              // what it has taken to get this far
+  waits: List<Wait> = [],
+  enjoyment: Int = 0,  // of the ordinary matches in `booked`
+  work: Int = 0,       // what it has taken to get this far
   is_done: Bool = false,
 }
 
@@ -55,16 +56,20 @@ fn Draft.new(problem: Problem, group: Group) -> Draft {
 // All that a finished draft books, in order.
 fn Draft.slots(self) -> List<Slot> { @booked + @reserved.sorted_by(slot => slot.starts) }
 
-// Defers the turns that this round owes if that turns out to be fair, and otherwise settles them.
+// Defers the turns that this round owes if that turns out well, and otherwise settles them.
 fn Draft.finish(edit self, problem: Problem) {
   var trial = copy self
   trial.finish_greedily(problem, defers_at: @now)
-  if trial.owes_a_turn() {
+  if trial.has_let_anyone_down(problem) {
     @work = trial.work
     @finish_greedily(problem, defers_at: none)
   } else {
     self = trial
   }
+}
+
+fn Draft.has_let_anyone_down(self, problem: Problem) -> Bool {
+  @owes_a_turn() or @waits.any(wait => @was_for_nothing(problem, wait))
 }
 
 fn Draft.finish_greedily(edit self, problem: Problem, defers_at: Int?) {

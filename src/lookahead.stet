@@ -25,8 +25,8 @@ fn Search.reserve_sessions(edit self, problem: Problem, edit draft: Draft) {
   }
 }
 
-// A move is only made if finishing after it loses nobody's turn, so it's always safe to stop
-// looking ahead and finish.
+// A move is only made if finishing after it loses nobody's turn and wastes nobody's wait, so it's
+// always safe to stop looking ahead and finish.
 fn Search.book_rounds(edit self, problem: Problem, edit draft: Draft) {
   draft.open_round(problem)
   while not draft.is_done and @work_left > 0 {
@@ -35,9 +35,9 @@ fn Search.book_rounds(edit self, problem: Problem, edit draft: Draft) {
       problem,
       draft,
       options.size,
-      (trial, option) => trial.step(problem, options[option]),
+      (trial, option) => trial.choose(problem, options, option),
     ) else break
-    draft.step(problem, options[best])
+    draft.choose(problem, options, best)
   }
 
   draft.finish(problem)
@@ -60,7 +60,7 @@ fn Search.best_of(
     apply(edit trial, option)
     trial.finish(problem)
     @work_left -= trial.work - draft.work
-    if trial.owes_a_turn() { continue }
+    if trial.has_let_anyone_down(problem) { continue }
     score = score_of(problem, draft, trial)
     if score > best_score { (best, best_score) = (option, score) }
   }

@@ -212,23 +212,49 @@ fn loses_no_turn(group: Group) -> Bool {
   true
 }
 
-// An empty plan is sound and fair, so try every party to see that none was possible.
-fn expect_nothing_possible(group: Group) {
-  matches = matches_ahead(group)
+// When anyone arrives or finishes a match. A match that fits anywhere fits at one of these.
+fn openings(group: Group, matches: [Booking]) -> List<Moment> {
   times = [group.as_of] + matches.map(it => it.ends) + group.hours.map((_, hours) => hours.from)
-  for (players, _) in splits(names) {
-    for starts in times {
-      if starts < group.as_of or players.any(name => is_busy(matches, name, starts)) { continue }
-      for game in games { expect not could_book(group, game, players, starts) }
-      for name, campaign in group.campaigns {
-        if (group.played + matches).any(it => it.party.campaign == name) { continue }
-        if not players.any(player => group.hours[player].campaigns.has(name)) { continue }
-        party = Party { game: campaign.game, campaign: name, players }
-        expect refusal(group, Booking { party, starts, ends: starts + 1m * campaign.minutes })
-          is not none
+  Set.of(times).keys().filter(time => time >= group.as_of)
+}
+
+// A plan with too few matches is still sound and fair, so try every party of those who are idle.
+fn leaves_no_gap(group: Group) -> Bool {
+  matches = matches_ahead(group)
+  for starts in openings(group, matches) {
+    for game in games {
+      ends = starts + 1m * group.games[game].minutes
+      idle = names.filter(name => not matches.any(it => plays_during(it, name, starts, ends)))
+      if splits(idle).any(((players, _)) => could_book(group, game, players, starts)) {
+        return false
       }
     }
   }
+
+  true
+}
+
+// A campaign comes first, so only other sessions and the matches under way may be in its way.
+fn misses_no_session(group: Group) -> Bool {
+  matches =
+    matches_ahead(Group { ..group, plan: group.plan.filter(it => it.party.campaign is not none) })
+  for name, campaign in group.campaigns {
+    if (group.played + matches).any(it => it.party.campaign == name) { continue }
+    for starts in openings(group, matches) {
+      ends = starts + 1m * campaign.minutes
+      for (players, _) in splits(campaign.regulars) {
+        if players.any(player => matches.any(it => plays_during(it, player, starts, ends))) {
+          continue
+        }
+
+        if not players.any(player => group.hours[player].campaigns.has(name)) { continue }
+        party = Party { game: campaign.game, campaign: name, players }
+        if refusal(group, Booking { party, starts, ends }) is none { return false }
+      }
+    }
+  }
+
+  true
 }
 
 // ## An evening
@@ -262,7 +288,8 @@ fn play_out(edit rng: random.Rng, take group: Group, steps: Int) {
     schedule.revise(edit group, before)
     expect has_fair_seats(group)
     expect loses_no_turn(group)
-    if group.plan.is_empty() { expect_nothing_possible(group) }
+    expect leaves_no_gap(group)
+    expect misses_no_session(group)
   }
 }
 
@@ -273,6 +300,12 @@ test "every plan of an evening is sound and fair, and books a match if one is po
   var rng = random.new(seed)
   group = random_group(edit rng)
   play_out(edit rng, group, 40)
+}
+
+// In these, the planner once left friends idle so that they'd have a better right to later seats.
+test "nobody is left idle for as long as a match that they could have played" {
+  var rng = random.new(each(379, 433, 517))
+  expect leaves_no_gap(planned_from(group_with_a_favorite(edit rng), minute(0)))
 }
 
 test "a favorite that only some own costs nobody their turn" (seed: u32) {
