@@ -137,8 +137,17 @@ fn Roster.is_fair_to(
   }
 
   every game in 0..group.games.size {
-    not @could_take_a_seat(group, challenge, game) and not @could_join(group, challenge, game)
+    @nobody_can_share(group, challenge, game)
+      or (not @could_take_a_seat(group, challenge, game)
+        and not @could_join(group, challenge, game))
   }
+}
+
+// This only saves time.
+fn Roster.nobody_can_share(self, group: Group, challenge: Challenge, index: Int) -> Bool {
+  proved require @describes(group) and challenge.is_true_of(group) and 0 <= index < group.games.size
+
+  group.games.value_at(index).access == :one_copy and @copies(group, challenge, index) == 0
 }
 
 fn Roster.could_take_a_seat(self, group: Group, challenge: Challenge, index: Int) -> Bool {
@@ -193,11 +202,11 @@ fn Roster.could_join(self, group: Group, challenge: Challenge, index: Int) -> Bo
 
   Challenge { party, player, starts, .. } = challenge
   if not @can_play(group, player, index, starts) { return false }
-  if not party.all(holder => @can_play(group, holder, index, starts)) { return false }
-  (game, size, copies) =
-    (group.games.value_at(index), party.size + 1, @copies(group, challenge, index))
-  (has_copies(game, copies, 1) and allows(game, size))
-    or (has_copies(game, copies, 2) and game.party_sizes.any(half => allows(game, size - half)))
+  (game, size) = (group.games.value_at(index), party.size + 1)
+  fits_one = allows(game, size)
+  if not fits_one and not game.party_sizes.any(half => allows(game, size - half)) { return false }
+  party.all(holder => @can_play(group, holder, index, starts))
+    and has_copies(game, @copies(group, challenge, index), if fits_one { 1 } else { 2 })
 }
 
 fn Roster.can_play(self, group: Group, player: Int, index: Int, starts: Int) -> Bool {
