@@ -188,7 +188,10 @@ fn play_out(edit rng: random.Rng, players: Int, games: Int, campaigns: Int, step
     schedule.revise(edit group, before)
     expect_good_plan(group)
     next_end = group.playing.values().map(it => it.ends).min() else group.as_of + 10m
-    schedule.refresh(edit group, max(next_end, group.as_of) + 1m * max(rng.below(8) - 4, 0))
+
+    // A clock may be set back.
+    lateness = if rng.below(20) == 0 { -45 } else { max(rng.below(8) - 4, 0) }
+    schedule.refresh(edit group, max(next_end, group.as_of) + 1m * lateness)
     expect_good_plan(group)
   }
 }

@@ -278,11 +278,23 @@ fn act(edit rng: random.Rng, edit group: Group, id: Text) {
   }
 }
 
+// Until there's word of its end, a match goes on for up to three hours more than it should.
+fn pass_time(edit group: Group, time: Moment) {
+  matches = group.playing.map((_, it) => Booking { ..it, ends: it.ends + 3h })
+  expected = names.map(name => sat_out_by(group, matches, name, time))
+  schedule.refresh(edit group, time)
+  for i, name in names {
+    SatOut { since_last_match, recently } = group.players[name].sat_out
+    expect (Int(since_last_match), Int(recently)) == expected[i]
+  }
+}
+
 fn play_out(edit rng: random.Rng, take group: Group, steps: Int) {
   var now = 0
+  group.as_of = minute(now)
   for step in 0..steps {
     now += 5 * rng.below(3)
-    schedule.refresh(edit group, minute(now))
+    pass_time(edit group, minute(now))
     before = if step == 0 { Group { ..group, hours: Map() } } else { copy group }
     act(edit rng, edit group, "{step}")
     schedule.revise(edit group, before)
@@ -291,6 +303,9 @@ fn play_out(edit rng: random.Rng, take group: Group, steps: Int) {
     expect leaves_no_gap(group)
     expect misses_no_session(group)
   }
+
+  // Everyone goes to bed without a word.
+  pass_time(edit group, minute(now + rng.below(300)))
 }
 
 test "every plan of an evening is sound and fair, and books a match if one is possible" (
