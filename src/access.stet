@@ -91,6 +91,10 @@ pub fn State.join_group(edit self, tx: Tx, id: Str, code: Str, name: Name) -> Gr
 
 // Takes a closed account out of its groups. The library calls it as that account.
 pub fn State.remove_member(edit self, edit tx: Tx, _member_id: Str) {
+  claim every id: Text {
+    (old self).is_open_to(old tx.user_id, id) or identical(@groups.row(id), (old @groups).row(id))
+  }
+
   State { groups: _ } = self  // A new table won't compile until it's listed here.
   for (id, stored) in @groups.all_with_key(it => it.account, tx.user_id).to_list() {
     var group = copy stored

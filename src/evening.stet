@@ -100,6 +100,19 @@ pub fn start(edit group: Group, me: Name, id: Str, take party: Party) -> Booking
       }
   }
 
+  // Nothing else keeps a player from starting their party's match.
+  claim every wanted: Booking {
+    if wanted.party == old party
+        and wanted.party.players.has(me)
+        and wanted.starts == (old group).as_of
+        and booking_rules.is_allowed(old group, wanted)
+        and every _, other in (old group).playing {
+          booking_rules.are_apart(other.party, wanted.party)
+        } {
+      succeeds
+    }
+  }
+
   if not party.players.has(me) { fail not_in_party() }
   minutes = match party.campaign {
     some(name) => group.campaigns.get(name)?.minutes else fail refused(:unknown_campaign)

@@ -10,7 +10,16 @@ import ./sitting_out { SatOut }
 // From `starts` up to `ends`.
 pub data Span { starts: Int, ends: Int }
 
-pub fn minute_of(group: Group, time: Moment) -> Int { (time - group.as_of) / 1m }
+pub fn minute_of(group: Group, time: Moment) -> Int {
+  // The check and its claims both call this, so only this claim would notice a slip in it.
+  claim if time >= group.as_of {
+    result == (time.micros() - group.as_of.micros()) / 60_000_000
+  }
+
+  claim if time < group.as_of { result <= 0 }
+
+  (time - group.as_of) / 1m
+}
 
 pub fn span_of(group: Group, booking: Booking) -> Span {
   Span { starts: minute_of(group, booking.starts), ends: minute_of(group, booking.ends) }
