@@ -5,12 +5,12 @@ None.
 
 ## Rules that must always hold
 1. My party has a number of players that the game allows.
-2. I'm only booked for a game that I have access to.
+2. I'm only booked for a game that I have access to. Only I say what I own.
 3. Our campaign never goes on without me, unless I've given permission. Nobody can give it for me.
-4. No match of mine is planned to start before I'm online, or to end after my hard stop. Nobody can change my hours for me.
+4. No match of mine is planned to start before I'm online, or to end after my hard stop. Nobody can change or clear my hours or my wishes for me.
 5. I'm never booked for two matches at once, even when one overruns.
 6. If I've sat out longer than you, and could take your seat in an ordinary match, I'm not left out while you're booked for it.
-7. Nobody outside our group can see or change anything in it.
+7. Nobody outside our group can see or change anything in it. Only the host invites anyone, or removes someone else.
 8. Not owning the others' favorite doesn't cost me my turn, when another game could seat me with them.
 
 ## Other rules
@@ -36,7 +36,7 @@ None.
 - Hours and matches are forgotten 12 hours after they end. A player has one stretch of hours at a time in each group, and groups don't know of each other's plans.
 
 **Groups**
-- Any player can edit or remove a game, but not remove one that a campaign plays. A campaign keeps its game, and ends when it has no regulars.
+- Any player can edit or remove a game, but not remove one that a campaign plays. Removing a game forgets who owns it and who wished for it. A campaign keeps its game, and ends when it has no regulars.
 - When someone leaves or is removed, their name goes from everything in the group, including their places as a regular, and all open invitations end. The longest-standing player takes over from a host who leaves, and the group ends with its last player.
 - A group has at most 24 players, 100 games, 20 campaigns and 100 open invitations. An account is in at most 50 groups, and has 8 requests open at once.
 - A match is 5 to 720 minutes long. A hard stop may be 24 hours away, and a reported end 12.

@@ -56,14 +56,40 @@ NOTES.md has the finer rules and the limits.
 
 ## What's proved and what's tested
 
-**Checked on every plan and every start.** The planner only proposes, and a separate check decides. That check is proved to accept a plan exactly when:
+The proofs are about calls that return, and take the library's word for the store and for who is signed in. `stet prove --list-claims` lists them.
+
+### Checked on every plan
+
+The planner only proposes, and separate checks decide. They're proved to accept a plan exactly when:
 - each party has an allowed number of different players, all with access to the game
 - each campaign session has only its regulars, and all of them but those whose permission covers it
-- each match has its usual length, lies within its players' hours, and isn't something that they ruled out
+- a campaign has at most one session, none if it's been begun tonight, and one of that session's players asked for it
+- each match has its usual length, lies within its players' hours, and isn't something that they ruled out, or an ordinary match of a game that's for campaigns only
 - nothing is booked in the past, and no player or campaign is in two matches at once, counting those under way
+- nobody is left out of an ordinary match who could take the seat of someone who will have sat out less by then
+- nobody is idle for the whole of an ordinary match who will have sat out longer than one of its players, if any game could seat them in that player's place, or with the whole party as one party or two
 
-It's also proved that no route saves a plan that fails the check, that a plan passes it once it's been brought up to the present, and that a match only starts if it meets the first three rules and shares no player or campaign with one under way. Rounding to minutes is proved never to add to anyone's hours, and the function through which a group is read to refuse outsiders.
+It's proved that no route saves a plan that fails them, and that a plan passes them once it's been brought up to the present. That holds because they're run on each proposal: if one failed, so would the request, and nothing would be saved. The last two start from the saved time sat out, and foresee the rest as if the evening goes as booked.
 
-**Checked on every change:** only a group's players change it, only you set your hours, and only you give your permission or your place in a campaign, unless you're removed or the campaign is ended.
+### Proved of every route, and checked again on every change
 
-**Only tested:** that the planner's proposals pass the check (if one didn't, the request would fail and save nothing), that it books a match when one is possible, that seats go to whoever sat out longest, that the choice of game costs nobody their turn, and that a saved plan is replaced if it's unfair in either way. Those, and the counting of time sat out, are tested on random evenings against a slow model. Examples test how favorites count, the JSON, access to each route, crashes and races. The planner is a heuristic, and doesn't always find the best evening.
+- A match only starts with an allowed party that has access, with its campaign's regulars or their permission, within its players' hours and wishes, and with no player or campaign that's in another match under way. After that it never gains a player. So if nobody is in two matches under way, no change or overrun puts them in two.
+- Only you change your hours and wishes, or say what you own. The exceptions are that they go when you're removed, a wish or a copy goes with its game or campaign, and hours are forgotten after 12 hours.
+- Only you give your permission, or give up your place in a campaign, unless you're removed or the campaign is ended.
+- An outsider can only join a group, by using up an invitation that's still good. Only the host invites anyone or removes someone else.
+
+That an account is in at most 50 groups is checked on every change, and isn't proved.
+
+### Proved of the functions that routes call
+
+- Routes can only reach a group through src/access.stet. Whether they read, list, change or join, the answer or refusal that they get there is the same whatever is in a group that the caller isn't in, and whether or not it exists, unless the caller has a good invitation to it. The proof says nothing of timing, or of ids, which show when they were made. That whole replies are the same too is only tested, on every route.
+- A player can read each of their groups, and their list has just those. A good invitation lets a newcomer in if the name is free and there's room. A player can start any match of theirs that follows the rules.
+- Rounding to minutes never adds to anyone's hours.
+
+### Only tested
+
+- That the planner's proposals pass the checks, and leave no room for another ordinary match unless they're cut short. Random evenings test that at every size up to 24 players, 100 games and 20 campaigns.
+- That no campaign is left out which could have been booked, that the time sat out is counted rightly as matches really start, overrun and end, and that a plan stands while the evening goes as booked. Random evenings of six players test those against a slow model, which also has to agree with the check of fairness.
+- How favorites count, the JSON, who may report a match's end, crashes and races, by examples.
+
+The planner is a heuristic, and doesn't always find the best evening.
