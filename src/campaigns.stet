@@ -57,6 +57,10 @@ fn Campaign.check_is_regular(self, me: Name) {
 
 // Records the caller's permission, or with none takes it back.
 pub fn Group.set_permission(edit self, me: Name, name: Name, until: Moment?) {
+  claim if @players.get(me) is some(player) {
+    player_rules.respects_regulars(old self, self, player.account)
+  }
+
   edit campaign = @campaigns.get(name) else fail error.not_found()
   campaign.check_is_regular(me)
   match until {
@@ -79,6 +83,8 @@ pub fn Group.quit_campaign(edit self, me: Name, name: Name) {
 }
 
 pub fn Group.end_campaign(edit self, me: Name, name: Name) {
+  claim player_rules.has_same_hours(old self, self)
+
   @check_is_host(me)
   if not @campaigns.has(name) { fail error.not_found() }
   @campaigns.retain((other, _) => other != name)

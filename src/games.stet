@@ -31,6 +31,8 @@ pub fn Group.put_game(edit self, name: Name, take game: Game) {
 }
 
 pub fn Group.remove_game(edit self, name: Name) {
+  claim player_rules.has_same_hours(old self, self)
+
   if not @games.has(name) { fail error.not_found() }
   if @campaigns.any((_, campaign) => campaign.game == name) {
     fail error.conflict("A campaign still plays that game.", code: "has_campaign")
