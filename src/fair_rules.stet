@@ -168,24 +168,6 @@ pub proof fn nobody_is_passed_over(
   }
 
   its_players_could_play(group, booked, instead)
-  prove instead.party.players[seat] == name and group.hours.has(name)
-  prove every other in 0..booked.party.players.size {
-    other == seat
-      or could_play(
-        group,
-        instead.party.game,
-        minute_of(group, booked.starts),
-        booked.party.players[other],
-      )
-  }
-
-  prove could_take_a_seat(
-    group,
-    instead.party.game,
-    minute_of(group, booked.starts),
-    booked.party.players,
-    name,
-  )
   prove not is_wronged(group, booked, name, instead.party.game)
 }
 
@@ -202,15 +184,8 @@ pub proof fn nobody_waits_while_one_party_has_room(
 
   claim plays_before_it_ends(group, booked, name)
 
+  // So they could have joined, and a fair plan wouldn't have left them idle.
   its_players_could_play(group, booked, instead)
-  prove instead.party.players.has(name) and group.hours.has(name)
-  prove could_join(
-    group,
-    instead.party.game,
-    minute_of(group, booked.starts),
-    booked.party.players,
-    name,
-  )
   prove not is_wronged(group, booked, name, instead.party.game)
 }
 
@@ -231,18 +206,6 @@ pub proof fn nobody_waits_while_two_parties_have_room(
 
   its_players_could_play(group, booked, one)
   its_players_could_play(group, booked, other)
-  prove (one.party.players + other.party.players).has(name)
-  prove every player in booked.party.players + [name] {
-    could_play(group, one.party.game, minute_of(group, booked.starts), player)
-  }
-
-  prove could_join(
-    group,
-    one.party.game,
-    minute_of(group, booked.starts),
-    booked.party.players,
-    name,
-  )
   prove not is_wronged(group, booked, name, one.party.game)
 }
 

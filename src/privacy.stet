@@ -52,14 +52,6 @@ pub fn hidden_group_changes_no_list(
     was.is_open_to(caller.id, id) == state.is_open_to(caller.id, id)
   }
 
-  prove every (id, _) in before {
-    state.is_open_to(caller.id, id) and identical(was.groups.row(id), state.groups.row(id))
-  }
-
-  prove every (id, _) in after {
-    was.is_open_to(caller.id, id) and identical(was.groups.row(id), state.groups.row(id))
-  }
-
   prove every one in before {
     any other_row in after { identical(one, other_row) }
   }

@@ -33,7 +33,6 @@ proof fn a_stretch_is_spent_in_one_way(group: Group, name: Name, starts: Int, en
     a_stretch_is_spent_in_one_way(group, name, starts, ends - 1)
     matches_go_on(group, name, starts, ends)
     matches_go_on(group, none, starts, ends)
-    prove not is_eventful(group, ends - 1)
     prove is_online(group, name, starts, starts + 1) == is_online(group, name, ends - 1, ends) by {
       prove if group.hours.get(name) is some(hours) {
         is_eventful(group, minute_of(group, hours.from))
