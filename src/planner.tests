@@ -209,6 +209,24 @@ test "the others keep their favorite if the fifth's session starts before it end
   expect plan(group) == ["0 heist: ann bo cy di", "10 saga: ed flo"]
 }
 
+// Two fours own heist and list it, and one comes a quarter of an hour after the other. Ivy doesn't
+// own it, and lists a free quiz for six.
+fn with_two_tables() -> Group {
+  later: List<Name> = ["ed", "flo", "gus", "hal"]
+  var group = group_of(four + ["ivy"], 0, 180)
+  for name in later { add_player(edit group, name, 15, 195) }
+  add_game(edit group, "heist", [4], 30, :own_copy, four + later)
+  add_game(edit group, "quiz", [6], 30)
+  for name in four + later { group.hours[name].games = ["heist"] }
+  group.hours["ivy"].games = ["quiz"]
+  group
+}
+
+test "two parties that end at different times merge for the friend who can't join either" {
+  lines = plan(with_two_tables())
+  expect count_with(lines, "ivy") >= 2 and count_with(lines, "heist:") >= 2
+}
+
 test "no turn is lost, wherever the work for looking ahead runs out" {
   var group = Group { ..heist_or_cards(120), as_of: minute(0) }
   group.players["ed"].sat_out = SatOut { recently: 10 }
