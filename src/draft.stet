@@ -20,8 +20,10 @@ data Draft {
   booked: List<Slot> = [],    // the earlier rounds
   reserved: List<Slot> = [],  // the campaigns' sessions that are still to come
   waits: List<Wait> = [],
-  enjoyment: Int = 0,  // of the ordinary matches in `booked`
-  work: Int = 0,       // what it has taken to get this far
+  held_for: Slot? = none,    // a merged party, whose players start nothing that would be in its way
+  next_merge_from: Int = 0,  // the time of the last merge that fell through
+  enjoyment: Int = 0,        // of the ordinary matches in `booked`
+  work: Int = 0,             // what it has taken to get this far
   is_done: Bool = false,
 }
 
@@ -74,11 +76,8 @@ fn Draft.has_let_anyone_down(self, problem: Problem) -> Bool {
 
 fn Draft.finish_greedily(edit self, problem: Problem, defers_at: Int?) {
   while not @is_done {
-    @work += (problem.offers.size + 4) * (problem.attendees.size + 4)
-    choices = @choices(problem)
-    ranking = @ranking(problem, choices)
-    move: Move = match choices.max_by(choice => ranking.of(choice)) {
-      some(choice) => :add(choice.slot)
+    move: Move = match @best_party(problem) {
+      some(slot) => :add(slot)
       none => if defers_at == @now { :defer } else { :settle }
     }
 
@@ -90,10 +89,12 @@ fn Draft.finish_greedily(edit self, problem: Problem, defers_at: Int?) {
 fn Draft.step(edit self, problem: Problem, move: Move) {
   match move {
     :add(slot) => @add_party(slot)
-    :settle => if not @hand_over_a_seat(problem) and not @change_a_game(problem) {
+    :settle => if not @hand_over_a_seat(problem)
+        and not @change_a_game(problem)
+        and not @merge_parties(problem) {
       @close_round(problem)
     }
-    :defer => if not @hand_over_a_seat(problem) {
+    :defer => if not @hand_over_a_seat(problem) and not @merge_parties(problem) {
       @defer_turns(problem)
       @close_round(problem)
     }
@@ -112,12 +113,22 @@ fn Draft.can_play(self, player: Int, offer: Offer) -> Bool {
 }
 
 fn Draft.can_join(self, player: Int, offer: Offer) -> Bool {
-  not includes(@seated, player) and @can_play(player, offer)
+  is_held =
+    @held_for is some(slot) and includes(slot.crew, player) and @now + offer.minutes > slot.starts
+  not includes(@seated, player) and not is_held and @can_play(player, offer)
 }
 
 fn Draft.liking(self, fan: Fan, offer: Int) -> Int {
   is_new = fan.liking > unlisted_liking and not includes(@tried[offer], fan.player)
   fan.liking + if is_new { novelty_liking } else { 0 }
+}
+
+// The party that looks best at a glance.
+fn Draft.best_party(edit self, problem: Problem) -> Slot? {
+  @work += (problem.offers.size + 4) * (problem.attendees.size + 4)
+  choices = @choices(problem)
+  ranking = @ranking(problem, choices)
+  choices.max_by(choice => ranking.of(choice))?.slot
 }
 
 // One party for each game and each of its sizes, from those who like it best.
@@ -210,7 +221,7 @@ fn Draft.weakest_seat_for(self, problem: Problem, player: Int) -> (Int, Int)? {
   var weakest: (Int, Int)? = none
   for party, slot in @round {
     offer = problem.offers[slot.offer]
-    if not @can_join(player, offer) { continue }
+    if not @can_play(player, offer) { continue }
     for fan in reverse offer.fans {
       if not includes(slot.crew, fan.player) { continue }
       if ((slot.crew ^ crew_of(fan.player) ^ crew_of(player)) & offer.launchers) == 0 { continue }
@@ -231,17 +242,22 @@ fn Draft.weakest_seat_for(self, problem: Problem, player: Int) -> (Int, Int)? {
 fn Draft.open_round(edit self, problem: Problem) {
   for slot in @reserved.filter(slot => slot.starts == @now) { @book(slot) }
   @reserved.retain(slot => slot.starts > @now)
-  for player, edit status in @statuses {
-    attendee = problem.attendees[player]
-    var until = attendee.hard_stop
-    for slot in @reserved {
-      if includes(slot.crew, player) { until = min(until, slot.starts) }
-    }
-
-    is_free = attendee.from <= @now and status.free_at <= @now
-    status.room = if is_free { until - @now } else { 0 }
-  }
+  for player in 0..@statuses.size { @statuses[player].room = @room_at(problem, player, @now) }
 }
+
+// The longest match that they could start at this time, if nothing more were booked.
+fn Draft.room_at(self, problem: Problem, player: Int, time: Int) -> Int {
+  attendee = problem.attendees[player]
+  if time < attendee.from or time < @statuses[player].free_at { return 0 }
+  var until = attendee.hard_stop
+  for slot in @reserved {
+    if includes(slot.crew, player) and time < slot.ends { until = min(until, slot.starts) }
+  }
+
+  until - time
+}
+
+fn Draft.rooms(self) -> List<Int> { @statuses.map(status => status.room) }
 
 fn Draft.close_round(edit self, problem: Problem) {
   for slot in replace(edit @round, []) {
@@ -281,6 +297,16 @@ fn Draft.event_times(self, problem: Problem) -> List<Int> {
     times.extend([attendee.from, attendee.hard_stop, @statuses[player].free_at])
   }
 
+  times
+}
+
+// A match that fits anywhere from now on fits at one of these. They're in order.
+fn Draft.start_times(self, problem: Problem) -> List<Int> {
+  var times = @event_times(problem) + @reserved.map(slot => slot.ends)
+  times.push(@now)
+  times.retain(time => time >= @now)
+  times.sort()
+  times.dedup()
   times
 }
 

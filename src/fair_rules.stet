@@ -1,4 +1,5 @@
-// What makes a plan fair, for claims. These are rules 6 and 8 in NOTES.md.
+// What makes a plan fair, for claims. These are rule 6 in NOTES.md, and rule 8 as far as one party
+// can give the turn. A turn that takes a merge of several is left to long_waits.tests.
 //
 // In here an Int time is minutes from `as_of`.
 import ./booking_rules { is_allowed }

@@ -85,6 +85,21 @@ fn Problem.offer(self, group: Group, name: Name, game: Game) -> Offer {
   Offer { name, minutes: game.minutes, party_sizes, fans, willing, launchers }
 }
 
+// Its fans who have time for a match. `rooms` is how long each player has.
+fn Offer.able_crew(self, rooms: [Int]) -> Crew {
+  var able: Crew = 0
+  for fan in @fans {
+    if rooms[fan.player] >= @minutes { able |= crew_of(fan.player) }
+  }
+
+  able
+}
+
+// Whether some of these players could make a party.
+fn Offer.has_a_party(self, able: Crew) -> Bool {
+  (able & @launchers) != 0 and @party_sizes.any(size => size <= able.count_ones())
+}
+
 // Returns none if they'd rather sit out.
 fn liking_for(hours: Hours, game: Name) -> Int? {
   match hours.games.find(game) {

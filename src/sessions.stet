@@ -51,12 +51,7 @@ fn Draft.reserve_greedily(edit self, problem: Problem, first: Int) {
 // The sessions that would have the most regulars, earliest first. So permission is only used when
 // there's no time that suits its giver too.
 fn Draft.sessions(self, problem: Problem, request: Int) -> List<Slot> {
-  var times = @event_times(problem) + @reserved.map(slot => slot.ends)
-  times.push(@now)
-  times.retain(time => time >= @now)
-  times.sort()
-  times.dedup()
-  slots = times.filter_map(time => @session_at(problem, request, time))
+  slots = @start_times(problem).filter_map(time => @session_at(problem, request, time))
   most = slots.map(slot => slot.crew.count_ones()).max()
   slots.filter(slot => slot.crew.count_ones() == most)
 }
@@ -67,7 +62,7 @@ fn Draft.session_at(self, problem: Problem, index: Int, starts: Int) -> Slot? {
   var needed: Crew = 0, spare = List<Int>()
   for regular in request.regulars {
     is_excused = regular.excused_until is some(until) and ends <= until
-    if regular.player is some(player) and @is_free(problem, player, starts, ends) {
+    if regular.player is some(player) and @room_at(problem, player, starts) >= request.minutes {
       if is_excused { spare.push(player) } else { needed |= crew_of(player) }
     } else if not is_excused {
       return none
@@ -101,13 +96,4 @@ fn largest_crew(offer: Offer, keen: Crew, needed: Crew, spare: [Int]) -> Crew? {
   }
 
   crew
-}
-
-fn Draft.is_free(self, problem: Problem, player: Int, starts: Int, ends: Int) -> Bool {
-  attendee = problem.attendees[player]
-  max(attendee.from, @statuses[player].free_at) <= starts
-    and ends <= attendee.hard_stop
-    and not @reserved.any(
-      slot => includes(slot.crew, player) and slot.starts < ends and starts < slot.ends
-    )
 }

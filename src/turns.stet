@@ -46,12 +46,9 @@ fn Draft.regroupings(self, problem: Problem) -> List<Regrouping> {
   var found = List<Regrouping>()
   challenges = @challenges()
   if challenges.is_empty() { return found }
+  rooms = @rooms()
   for index, offer in problem.offers {
-    var able: Crew = 0
-    for fan in offer.fans {
-      if @can_play(fan.player, offer) { able |= crew_of(fan.player) }
-    }
-
+    able = offer.able_crew(rooms)
     for challenge in challenges {
       Challenge { party, player, behind } = challenge
       crews = offer.reseat(@round[party].crew | crew_of(player), able, behind) else continue

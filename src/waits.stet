@@ -12,7 +12,7 @@ data Wait {
 // Makes one of the moves on a shortlist.
 fn Draft.choose(edit self, problem: Problem, options: [Move], option: Int) {
   if options[option] is not :add(_) and options.any(move => move is :add(_)) {
-    @waits.push(Wait { starts: @now, rooms: @statuses.map(status => status.room) })
+    @waits.push(Wait { starts: @now, rooms: @rooms() })
   }
 
   @step(problem, options[option])
@@ -26,12 +26,5 @@ fn Draft.was_for_nothing(self, problem: Problem, wait: Wait) -> Bool {
     if next is some(slot) { room = min(room, slot.starts - wait.starts) }
   }
 
-  problem.offers.any(offer => {
-    var able: Crew = 0
-    for fan in offer.fans {
-      if rooms[fan.player] >= offer.minutes { able |= crew_of(fan.player) }
-    }
-
-    (able & offer.launchers) != 0 and offer.party_sizes.any(size => size <= able.count_ones())
-  })
+  problem.offers.any(offer => offer.has_a_party(offer.able_crew(rooms)))
 }
