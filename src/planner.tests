@@ -130,6 +130,21 @@ test "two campaigns that share a regular are put in the order that fits both" {
   expect plan(group) == ["0 saga: ann cy", "60 epic: ann bo"]
 }
 
+test "that order doesn't depend on anyone's leaving just as the first session ends" {
+  var group = group_of(["ann", "bo"], 0, 120)
+  add_player(edit group, "cy", 0, 70)
+  add_game(edit group, "quest", [1, 2], 30)
+  group.games["quest"].campaigns_only = true
+  add_campaign(edit group, "epic", "quest", 60, ["ann", "bo"])
+  add_campaign(edit group, "saga", "quest", 60, ["ann", "cy"])
+  group.hours["ann"].campaigns = ["epic", "saga"]
+  expect plan(group) == ["0 saga: ann cy", "60 epic: ann bo"]
+
+  // Nor does Cy's permission cost him a session that he could have been in.
+  group.set_permission("cy", "saga", minute(120))
+  expect plan(group) == ["0 saga: ann cy", "60 epic: ann bo"]
+}
+
 // ## Turns
 
 const four: List<Name> = ["ann", "bo", "cy", "di"]
