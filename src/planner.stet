@@ -2,7 +2,7 @@
 // fairness.stet check what it proposes. The same group always gets the same plan.
 //
 // In here a player or a game is its position in the Problem, and a time is minutes from `as_of`.
-part problem, draft, turns, merges, waits, sessions, lookahead
+part problem, draft, turns, merges, waits, sessions, session_order, lookahead
 
 import ./group { Booking, Game, Group, Hours, Name, Party, max_players }
 import ./sitting_out { SatOut }
@@ -11,8 +11,9 @@ import ./sitting_out { SatOut }
 pub const max_bookings = 300
 
 pub fn propose(group: Group) -> List<Booking> {
-  problem = Problem.of(group)
+  var problem = Problem.of(group)
   var draft = Draft.new(problem, group), search = Search {}
+  problem.requests = draft.ordered_requests(problem)
   search.reserve_sessions(problem, edit draft)
   search.book_rounds(problem, edit draft)
   draft.slots().map(slot => problem.booking(slot))

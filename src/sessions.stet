@@ -43,9 +43,13 @@ fn would_play(group: Group, campaign: Name, regular: Name) -> Bool {
 // Reserves the earliest time for each request from this one on.
 fn Draft.reserve_greedily(edit self, problem: Problem, first: Int) {
   for request in first..problem.requests.size {
-    @work += 4 * problem.attendees.size * problem.requests[request].regulars.size
+    @work += problem.work_to_place(request)
     if @sessions(problem, request).first() is some(slot) { @reserved.push(slot) }
   }
+}
+
+fn Problem.work_to_place(self, request: Int) -> Int {
+  4 * @attendees.size * @requests[request].regulars.size
 }
 
 // The sessions that would have the most regulars, earliest first. So permission is only used when
