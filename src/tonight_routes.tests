@@ -133,3 +133,25 @@ test "after sitting out a game that he doesn't own, the fifth friend plays for t
     }
   })
 }
+
+test "last night's session doesn't keep a campaign out of tomorrow evening's plan" {
+  with_server(() => {
+    ann = sign_up("ann")
+    group = make_group(ann, "ann")
+    tonight = "{group}/tonight"
+    _ = ann.put("{group}/games/quest", `{"party_sizes":[1],"minutes":60,"access":"free"}`)
+    _ = ann.put("{group}/campaigns/saga", `{"game":"quest","minutes":60,"regulars":["ann"]}`)
+    _ = ann.put("{tonight}/my-hours", hours("21:00", "23:00", [], ["saga"]))
+    set_clock("21:00")
+    session = `{"game":"quest","campaign":"saga","players":["ann"]}`
+    started = ann.post("{tonight}/matches", session).text_at("id")
+    set_clock("22:00")
+    _ = ann.post("{tonight}/matches/{started}/finish", "")
+    expect not ann.get(tonight).json_at("plan").contains("saga")
+
+    tomorrow =
+      `{"from":"2027-03-02T19:00:00Z","hard_stop":"2027-03-02T20:00:00Z","campaigns":["saga"]}`
+    expect ann.put("{tonight}/my-hours", tomorrow).status() == 204
+    expect ann.get(tonight).json_at("plan").contains("saga")
+  })
+}
