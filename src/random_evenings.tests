@@ -83,6 +83,22 @@ fn group_with_a_favorite(edit rng: random.Rng) -> Group {
   group
 }
 
+// Everyone asks for each campaign, whose last session ended 12 hours before some time this evening.
+fn after_last_night(edit rng: random.Rng, take group: Group) -> Group {
+  for _, edit hours in group.hours {
+    hours.hard_stop += 90m
+    hours.campaigns = campaigns
+  }
+
+  for name, campaign in group.campaigns {
+    ends = minute(1 + rng.below(120)) - 12h
+    party = Party { game: campaign.game, campaign: name, players: ["ann"] }
+    group.played.push(Booking { party, starts: ends - 45m, ends })
+  }
+
+  group
+}
+
 // Moves the evening so that it begins at this time, and plans it.
 fn planned_from(take group: Group, begins: Moment) -> Group {
   delay = begins - minute(0)
@@ -234,13 +250,17 @@ fn leaves_no_gap(group: Group) -> Bool {
   true
 }
 
-// A campaign comes first, so only other sessions and the matches under way may be in its way.
+// A campaign comes first, so only other sessions and the matches under way may be in its way. Its
+// next night begins 12 hours after its last session.
 fn misses_no_session(group: Group) -> Bool {
   matches =
     matches_ahead(Group { ..group, plan: group.plan.filter(it => it.party.campaign is not none) })
   for name, campaign in group.campaigns {
-    if (group.played + matches).any(it => it.party.campaign == name) { continue }
-    for starts in openings(group, matches) {
+    if group.plan.any(it => it.party.campaign == name) { continue }
+    next_nights =
+      (group.played + matches).filter(it => it.party.campaign == name).map(it => it.ends + 12h)
+    for starts in openings(group, matches) + next_nights {
+      if starts < group.as_of or next_nights.any(night => starts < night) { continue }
       ends = starts + 1m * campaign.minutes
       for (players, _) in splits(campaign.regulars) {
         if players.any(player => matches.any(it => plays_during(it, player, starts, ends))) {
@@ -315,6 +335,15 @@ test "every plan of an evening is sound and fair, and books a match if one is po
   var rng = random.new(seed)
   group = random_group(edit rng)
   play_out(edit rng, group, 40)
+}
+
+test "last night's sessions only keep a campaign out of the plan for 12 hours" (seed: u32) {
+  set_time_limit(120s)
+  var rng = random.new(seed)
+  for _ in 0..5 {
+    group = random_group(edit rng)
+    play_out(edit rng, after_last_night(edit rng, group), 10)
+  }
 }
 
 // In these, the planner once left friends idle so that they'd have a better right to later seats.
