@@ -24,7 +24,7 @@ None.
 - Sitting out is being online without a match while others have one. It carries over to later evenings, and halves each Thursday at 00:00 UTC.
 - A player may be booked for any game that they have access to, unless they say `nothing_else`.
 - Each game says what access to it takes: a copy for every player, one copy in the party, or nothing.
-- A campaign is booked ahead of ordinary matches, if one of the session's players asked for it and it hasn't been played tonight. It has no guests, and waits for a regular who has given permission but can make it later.
+- A campaign is booked ahead of ordinary matches, if one of the session's players asked for it and its last session will have been over for 12 hours. It has no guests, and waits for a regular who has given permission but can make it later.
 - Where campaigns compete for a player, the one that more regulars asked for comes first. But they're put in another order if that fits in another session or regular, and costs none of them a session or a player. With over five campaigns, not every order is tried.
 - A regular's permission lasts until a time that they choose, or until they take it back. The whole session has to be planned to end by then.
 - A plan stands while matches start and end as booked, and its seats and turns are still fair. A match that's under way is no longer judged. A booking that nobody starts slides later, or is replaced.

@@ -63,7 +63,7 @@ The proofs are about calls that return, and take the library's word for the stor
 The planner only proposes, and separate checks decide. They're proved to accept a plan exactly when:
 - each party has an allowed number of different players, all with access to the game
 - each campaign session has only its regulars, and all of them but those whose permission covers it
-- a campaign has at most one session, none if it's been begun tonight, and one of that session's players asked for it
+- a campaign has at most one session, which is at least 12 hours after the end of any that's played or under way, and one of that session's players asked for it
 - each match has its usual length, lies within its players' hours, and isn't something that they ruled out, or an ordinary match of a game that's for campaigns only
 - nothing is booked in the past, and no player or campaign is in two matches at once, counting those under way
 - nobody is left out of an ordinary match who could take the seat of someone who will have sat out less by then

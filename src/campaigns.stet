@@ -3,6 +3,9 @@ part of group
 
 pub const max_campaigns = 20
 
+// A campaign gets one session a night, and its next night begins this long after a session ends.
+pub const session_gap = 12h
+
 pub type Players = List<Name> where 1 <= it.size <= max_players
 
 pub data Campaign {

@@ -7,7 +7,7 @@ import ./sitting_out
 // A match that has overrun for this long, with no word from its players, is taken to be over.
 const longest_silence = 3h
 
-// "Tonight" reaches back this far. Hours and matches that ended earlier are forgotten.
+// Hours and matches that ended this long ago are forgotten. It can't be less than `session_gap`.
 const memory = 12h
 
 const longest_extension = 12h

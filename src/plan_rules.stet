@@ -1,6 +1,6 @@
 // What a whole plan has to satisfy. The planner only proposes, and this check decides.
 import ./booking_rules { are_apart, compete, is_allowed, refusal }
-import ./group { Booking, Group, Name, Party }
+import ./group { Booking, Group, Name, session_gap }
 
 pub fn is_sound(group: Group) -> Bool {
   claim result == has_sound_plan(group)
@@ -13,11 +13,11 @@ pub fn is_sound(group: Group) -> Bool {
 fn can_begin(group: Group, booking: Booking) -> Bool {
   claim result
     == (is_allowed(group, booking)
-      and may_be_planned(group, booking.party)
+      and may_be_planned(group, booking)
       and waits_its_turn(group, booking))
 
   refusal(group, booking) is none
-    and is_called_for(group, booking.party)
+    and is_called_for(group, booking)
     and booking.starts >= group.as_of
     and group.playing.all((_, under_way) => {
       under_way.expected_end(group.as_of) <= booking.starts
@@ -26,13 +26,19 @@ fn can_begin(group: Group, booking: Booking) -> Bool {
 }
 
 // These rules only bind the plan. Players can still start such a match themselves.
-fn is_called_for(group: Group, party: Party) -> Bool {
-  claim result == may_be_planned(group, party)
+fn is_called_for(group: Group, booking: Booking) -> Bool {
+  claim result == may_be_planned(group, booking)
 
+  Booking { party, starts, .. } = booking
   campaign = party.campaign else return group.games.get(party.game)?.campaigns_only == false
   party.players.any(name => group.hours.get(name)?.campaigns.has(campaign) == true)
-    and not group.played.any(past => past.party.campaign == campaign)
-    and not group.playing.any((_, under_way) => under_way.party.campaign == campaign)
+    and not group.played.any(
+      past => past.party.campaign == campaign and starts < past.ends + session_gap
+    )
+    and not group.playing.any((_, under_way) => {
+      under_way.party.campaign == campaign
+        and starts < under_way.expected_end(group.as_of) + session_gap
+    })
 }
 
 fn clash(one: Booking, other: Booking) -> Bool {
@@ -47,17 +53,18 @@ fn clash(one: Booking, other: Booking) -> Bool {
 pub spec fn has_sound_plan(group: Group) -> Bool {
   every i in 0..group.plan.size {
     is_allowed(group, group.plan[i])
-      and may_be_planned(group, group.plan[i].party)
+      and may_be_planned(group, group.plan[i])
       and waits_its_turn(group, group.plan[i])
       and every j in 0..i { can_both_happen(group.plan[i], group.plan[j]) }
   }
 }
 
-spec fn may_be_planned(group: Group, party: Party) -> Bool {
+spec fn may_be_planned(group: Group, booking: Booking) -> Bool {
+  party = booking.party
   match party.campaign {
     none => group.games.get(party.game) is some(game) and not game.campaigns_only
-    some(campaign) =>
-      is_asked_for(group, campaign, party.players) and is_yet_to_begin(group, campaign)
+    some(campaign) => is_asked_for(group, campaign, party.players)
+      and is_a_new_night(group, campaign, booking.starts)
   }
 }
 
@@ -67,9 +74,11 @@ spec fn is_asked_for(group: Group, campaign: Name, players: [Name]) -> Bool {
   }
 }
 
-spec fn is_yet_to_begin(group: Group, campaign: Name) -> Bool {
-  (every past in group.played { past.party.campaign != campaign })
-    and every _, under_way in group.playing { under_way.party.campaign != campaign }
+spec fn is_a_new_night(group: Group, campaign: Name, time: Moment) -> Bool {
+  (every past in group.played { past.party.campaign != campaign or past.ends + 12h <= time })
+    and every _, under_way in group.playing {
+      under_way.party.campaign != campaign or under_way.expected_end(group.as_of) + 12h <= time
+    }
 }
 
 spec fn waits_its_turn(group: Group, booking: Booking) -> Bool {
@@ -129,5 +138,7 @@ pub proof fn no_story_is_booked_twice_in_a_night(group: Group, name: Name, i: Si
   require group.plan[i].party.campaign == name
 
   claim if group.plan[j].party.campaign == name { i == j }
-  claim every begun in group.played + group.playing.values() { begun.party.campaign != name }
+  claim every begun in group.played + group.playing.values() {
+    begun.party.campaign != name or begun.ends + 12h <= group.plan[i].starts
+  }
 }

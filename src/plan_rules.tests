@@ -64,3 +64,16 @@ test "a campaign gets one session a night, whether the other is planned, under w
   expect not is_sound(Group { ..group, playing: Map.of_pairs([("m", saga(["bo"], 0))]) })
   expect not is_sound(Group { ..group, played: [saga(["bo"], -60)] })
 }
+
+test "a campaign's next night begins 12 hours after its last session ends" {
+  var group = with_saga([saga(["ann"], 60)])
+  expect is_sound(Group { ..group, played: [saga(["bo"], 30 - 720)] })
+  expect not is_sound(Group { ..group, played: [saga(["bo"], 31 - 720)] })
+
+  // This one has overrun, so it's expected to end at minute 5.
+  group.playing["m"] = saga(["bo"], -60)
+  group.hours["ann"].hard_stop = minute(900)
+  group.set_permission("bo", "saga", minute(900))
+  expect is_sound(Group { ..group, plan: [saga(["ann"], 725)] })
+  expect not is_sound(Group { ..group, plan: [saga(["ann"], 724)] })
+}

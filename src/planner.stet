@@ -4,7 +4,7 @@
 // In here a player or a game is its position in the Problem, and a time is minutes from `as_of`.
 part problem, draft, turns, merges, waits, sessions, session_order, lookahead
 
-import ./group { Booking, Game, Group, Hours, Name, Party, max_players }
+import ./group { Booking, Game, Group, Hours, Name, Party, max_players, session_gap }
 import ./sitting_out { SatOut }
 
 // A plan that gets this long stops there, and grows again as its matches are played.

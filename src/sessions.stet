@@ -8,14 +8,21 @@ data Regular {
 }
 
 // A campaign that one of its regulars would like to continue tonight.
-data Request { name: Name, offer: Int, minutes: Int, regulars: List<Regular>, keen: Crew }
+data Request {
+  name: Name,
+  offer: Int,
+  minutes: Int,
+  regulars: List<Regular>,
+  keen: Crew,
+  not_before: Int,  // when its last session stops being tonight's
+}
 
 // Those that the most regulars have asked for come first. A campaign gets one session a night.
 fn Problem.requests_in(self, group: Group) -> List<Request> {
-  begun = group.played + group.playing.values()
+  begun =
+    group.played + group.playing.map((_, it) => Booking { ..it, ends: it.expected_end(@as_of) })
   var requests = List<Request>()
   for name, campaign in group.campaigns {
-    if begun.any(session => session.party.campaign == name) { continue }
     keen = @crew(
       campaign.regulars.filter(regular => group.hours.get(regular)?.campaigns.has(name) == true)
     )
@@ -26,7 +33,13 @@ fn Problem.requests_in(self, group: Group) -> List<Request> {
       excused_until: campaign.permissions.get(regular).map(until => (until - @as_of) / 1m),
     })
 
-    requests.push(Request { name, offer, minutes: campaign.minutes, regulars, keen })
+    var not_before = 0
+    for session in begun {
+      if session.party.campaign != name { continue }
+      not_before = max(not_before, (session.ends + session_gap - @as_of) / 1m)
+    }
+
+    requests.push(Request { name, offer, minutes: campaign.minutes, regulars, keen, not_before })
   }
 
   requests.sort_by(request => -request.keen.count_ones())
@@ -55,7 +68,9 @@ fn Problem.work_to_place(self, request: Int) -> Int {
 // The sessions that would have the most regulars, earliest first. So permission is only used when
 // there's no time that suits its giver too.
 fn Draft.sessions(self, problem: Problem, request: Int) -> List<Slot> {
-  slots = @start_times(problem).filter_map(time => @session_at(problem, request, time))
+  first = max(@now, problem.requests[request].not_before)
+  times = [first] + @start_times(problem).filter(time => time > first)
+  slots = times.filter_map(time => @session_at(problem, request, time))
   most = slots.map(slot => slot.crew.count_ones()).max()
   slots.filter(slot => slot.crew.count_ones() == most)
 }
