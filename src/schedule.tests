@@ -1,5 +1,5 @@
 import ./group { Name }
-import ./samples { add_game, group_of, minute, party }
+import ./samples { add_game, add_player, group_of, minute, party }
 
 fn five_at_a_heist() -> Group {
   var group = group_of(["ann", "bo", "cy", "di", "ed"], 0, 90)
@@ -42,6 +42,28 @@ test "a plan stands while the evening goes as booked" {
   }
 
   expect group.played == booked and group.plan.is_empty()
+}
+
+test "a plan stands when an old match, or hours that are long past, are forgotten" {
+  var group = five_at_a_heist()
+  if each(true, false) {
+    group.played.push(Booking {
+      party: party("heist", ["ann", "bo", "cy", "di"]),
+      starts: minute(-780),
+      ends: minute(-750),
+    })
+  } else {
+    add_player(edit group, "flo", -800, -750)
+  }
+
+  for i, left_out in ["ann", "bo", "cy"] {
+    group.plan[i].party.players = group.players.keys()[..5].filter(name => name != left_out)
+  }
+
+  booked = copy group.plan
+  refresh(edit group, minute(-10))
+  expect group.played.is_empty() and group.hours.size == 5
+  expect group.plan == booked
 }
 
 test "a saved plan that costs someone their turn doesn't stand" {
