@@ -392,11 +392,25 @@ test "the check of fairness agrees with the model, on fair plans and unfair ones
   }
 }
 
+// These matches, and Gus's hours, are forgotten one by one during an evening that begins then.
+fn with_history(edit rng: random.Rng, take group: Group, begins: Moment) -> Group {
+  for name in names {
+    ends = begins - 12h + 1m * (1 + rng.below(120))
+    party = Party { game: games[rng.below(games.size)], players: [name] }
+    group.played.push(Booking { party, starts: ends - 30m, ends })
+  }
+
+  add_player(edit group, "gus", -800, 1 + rng.below(120) - 720)
+  group
+}
+
 test "an evening that goes as booked keeps its plan and is fair, even into Thursday" (seed: u32) {
   set_time_limit(120s)
   var rng = random.new(seed)
   begins = minute(each(0, thursday - 1 - rng.below(90)))
-  first = planned_from(group_with_a_favorite(edit rng), begins)
+  var drawn = group_with_a_favorite(edit rng)
+  if each(false, true) { drawn = with_history(edit rng, drawn, begins) }
+  first = planned_from(drawn, begins)
   expect has_fair_seats(first)
   expect loses_no_turn(first)
   var group = copy first
