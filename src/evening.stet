@@ -14,7 +14,7 @@ const longest_extension = 12h
 
 // Brings all but the plan up to the present minute.
 pub fn catch_up(edit group: Group, time: Moment) {
-  claim has_only_aged(old group, group)
+  claim has_only_aged(old group, group) and group.as_of == time.round_down(1m)
 
   now = time.round_down(1m)
 

@@ -14,14 +14,11 @@ pub fn refresh(edit group: Group, time: Moment) {
   claim group.as_of == time.round_down(1m)
   claim evening.has_only_aged(old group, group)
 
-  before = copy group
+  now = time.round_down(1m)
+  is_overrunning = group.playing.any((_, under_way) => under_way.ends < now)
+  is_set_back = now < group.as_of
   evening.catch_up(edit group, time)
-  is_overrunning = before.playing.any((_, under_way) => under_way.ends < group.as_of)
-  if is_overrunning or group.as_of < before.as_of {
-    replan(edit group)
-  } else {
-    revise(edit group, before)
-  }
+  keep_or_replan(edit group, is_as_booked: not is_overrunning and not is_set_back)
 }
 
 // Every change ends with this.
@@ -29,9 +26,16 @@ pub fn revise(edit group: Group, before: Group) {
   claim has_sound_plan(group) and has_fair_plan(group)
   claim identical(group, Group { ..old group, plan: group.plan })
 
+  keep_or_replan(edit group, is_as_booked: goes_as_booked(before, group))
+}
+
+fn keep_or_replan(edit group: Group, is_as_booked: Bool) {
+  claim has_sound_plan(group) and has_fair_plan(group)
+  claim identical(group, Group { ..old group, plan: group.plan })
+
   // A booking whose time has passed without its starting makes the plan unsound, and a plan that
   // an earlier version saved may be unfair.
-  stands = goes_as_booked(before, group) and plan_rules.is_sound(group) and fairness.is_fair(group)
+  stands = is_as_booked and plan_rules.is_sound(group) and fairness.is_fair(group)
   if not stands { replan(edit group) }
 }
 
