@@ -15,6 +15,7 @@ const campaign_count = 20
 
 data Joined is Json { token: Text }
 data Made is Json { id: Text }
+data Shown is Json { players: List<Text> }
 data Invitation is Json { code: Text }
 data Booked is Json { game: Text, campaign: Text?, players: List<Text> }
 data Tonight is Json { plan: List<Booked>, playing: List<Booked>, is_plan_cut_short: Bool }
@@ -66,6 +67,40 @@ fn add_games(host: web.Client, id: Str, games: [Text], sizes: List<Int>) {
     form = json.object().put("party_sizes", sizes).put("minutes", 5 + i % 7).put("access", "free")
     put(host, "/groups/{id}/games/{game}", form.finish())
   }
+}
+
+// The last player closes their account, which replans each of many large groups. A change to
+// another group shouldn't have to wait for them all.
+fn close_an_account(players: [Text], clients: [web.Client], games: [Text]) {
+  (host, leaver, now) = (clients[0], players.size - 1, Clock.now())
+  quiet = make_group(players[..1], clients)
+  ids = List.filled_by(20, _ => make_group(players, clients))
+  for id in ids {
+    add_games(host, id, games, [player_count - 3])
+    for i, client in clients {
+      hours = json.object().put("from", "{now - 5m}").put("hard_stop", "{now + 23h - 3m * i}")
+      put(client, "/groups/{id}/tonight/my-hours", hours.finish())
+    }
+  }
+
+  began = Clock.monotonic()
+  password = `{"password":"a long password"}`
+  _ = clients[leaver].request("/me", web.Request {
+    method: "DELETE",
+    body: :bytes("application/json", password.bytes),
+  })
+
+  var longest_wait = 0s
+  while ids.any(id => host.get_json<Shown>("/groups/{id}").players.has(players[leaver])) {
+    if Clock.monotonic() - began > 60s { panic("a closed account is still in a group") }
+    asked = Clock.monotonic()
+    add_games(host, quiet, games[..1], [1])
+    longest_wait = max(longest_wait, Clock.monotonic() - asked)
+  }
+
+  took = Clock.monotonic() - began
+  Console.print("closing an account took {took}, and kept a change waiting for {longest_wait}")
+  if longest_wait > took / 2 { panic("closing an account held up the other groups") }
 }
 
 fn main() {
@@ -128,6 +163,8 @@ fn main() {
   if not players.all(name => turns.any(booked => booked.players.has(name))) {
     panic("someone never gets a turn")
   }
+
+  close_an_account(players, clients, games)
 
   // On Windows, :term is a kill.
   stopped = exec.stop(server, :term, 10s)
