@@ -1,5 +1,5 @@
 import tasks
-import server/scenarios { day, move_clock, stored_rows, wait }
+import server/scenarios { day, kill, move_clock, start, stored_rows, wait }
 import ./helpers { accept, friend, new_code, make_group, sign_up, with_server }
 
 with scenarios
@@ -46,6 +46,25 @@ test "only the host removes others, who can't come back by a spare invitation" {
     expect ann.delete("{group}/players/zed").status() == 404
     expect ann.delete("{group}/players/bo").status() == 204
     expect bo.get(group).status() == 404 and accept(bo, group, spare, "bo").status() == 404
+  })
+}
+
+test "a closed account leaves each of its groups, even if the server is killed meanwhile" {
+  with_server(() => {
+    (ann, bo) = (sign_up("ann"), sign_up("bo"))
+    groups = List.filled_by(3, _ => make_group(ann, "ann"))
+    for group in groups {
+      expect accept(bo, group, new_code(ann, group), "bo").status() == 201
+    }
+
+    expect ann.delete("/me").status() == 204
+    if each(false, true) {
+      kill()
+      start([])
+    }
+
+    wait(10s)
+    for group in groups { expect bo.get(group).json_at("players") == `["bo"]` }
   })
 }
 

@@ -83,6 +83,14 @@ pub State is saved_state.Stored {
     kept_own_copies = tx.keeps_rule("only a player can say what they own", own_copies)
     proved require kept_own_copies
 
+    // Each group that's changed may be replanned, and every other writer waits for that.
+    one_group = groups.all_changes(
+      before.groups,
+      (id, _, _) => groups.all_changes(before.groups, (other, _, _) => other == id),
+    )
+    kept_one_group = tx.keeps_rule("a change is to one group", one_group)
+    proved require kept_one_group
+
     within_quota = groups.count_by(it => it.account, tx.user_id) <= max_groups_per_account
     tx.guard_rule(
       "an account is in at most 50 groups",

@@ -66,9 +66,23 @@ fn add_groups(edit state: State, count: Int) {
   for i in 0..count { state.groups.put("{i}", Group.new("More", "ann", "ann")) }
 }
 
+fn may_add_a_group(groups_so_far: Int) -> Bool {
+  var before = State {}, tx = saved_state.fake_tx("ann", Moment.epoch())
+  add_groups(edit before, groups_so_far)
+  var after = copy before
+  after.groups.put("new", Group.new("More", "ann", "ann"))
+  saved_state.run_rules(before, after, edit tx)
+  tx.broken_rule is none
+}
+
 test "an account is in at most 50 groups" {
-  expect is_allowed("ann", state => add_groups(edit state, 49))
-  expect not is_allowed("ann", state => add_groups(edit state, 50))
+  expect may_add_a_group(49)
+  expect not may_add_a_group(50)
+}
+
+test "a change is to one group" {
+  expect is_allowed("ann", state => add_groups(edit state, 1))
+  expect not is_allowed("ann", state => add_groups(edit state, 2))
 }
 
 // ## During an evening
