@@ -77,6 +77,7 @@ It's proved that no route saves a plan that fails them, and that a plan passes t
 - Only you change your hours and wishes, or say what you own. The exceptions are that they go when you're removed, a wish or a copy goes with its game or campaign, and hours are forgotten after 12 hours.
 - Only you give your permission, or give up your place in a campaign, unless you're removed or the campaign is ended.
 - An outsider can only join a group, by using up an invitation that's still good. Only the host invites anyone or removes someone else.
+- A change is to one group, so other writers wait for at most one group's replanning. A closed account leaves its groups one at a time.
 
 That an account is in at most 50 groups is checked on every change, and isn't proved.
 

@@ -89,21 +89,25 @@ pub fn State.join_group(edit self, tx: Tx, id: Str, code: Str, name: Name) -> Gr
   group
 }
 
-// Takes a closed account out of its groups. The library calls it as that account.
-pub fn State.remove_member(edit self, edit tx: Tx, _member_id: Str) {
+// Takes a closed account out of one of its groups, or returns false if it's in none. The library
+// calls it as that account.
+pub fn State.remove_member(edit self, edit tx: Tx, _member_id: Str) -> Bool {
   claim every id: Text {
     (old self).is_open_to(old tx.user_id, id) or identical(@groups.row(id), (old @groups).row(id))
   }
 
-  State { groups: _ } = self  // A new table won't compile until it's listed here.
-  for (id, stored) in @groups.all_with_key(it => it.account, tx.user_id).to_list() {
-    var group = copy stored
-    schedule.refresh(edit group, tx.now)
-    before = copy group
-    group.remove_player(group.name_of(tx.user_id) else panic("the index lists only its players"))
-    prove respects_hours(stored, group, tx.user_id, tx.now)
-    @save(id, before, group)
+  claim if succeeds and not result {
+    every id: Text { not @is_open_to(tx.user_id, id) }
   }
+
+  State { groups: _ } = self  // A new table won't compile until it's listed here.
+  ids = @groups.all_with_key(it => it.account, tx.user_id).keys()
+  _ = @change_group(edit tx, ids.first() else return false, (group, me, _) => {
+    group.remove_player(me)
+    http.empty(204)
+  })
+
+  true
 }
 
 // Saves a changed group, with a plan to match. A group ends when its last player leaves.
