@@ -48,6 +48,20 @@ test "a regular's permission is recorded until they take it back" {
   })
 }
 
+test "a time that's outside the years 0 to 9999 in UTC is still shown in RFC 3339" {
+  with_server(() => {
+    (group, ann, bo, _) = set_up()
+    forever = `{"until":"9999-12-31T23:59:59-05:00"}`
+    expect bo.put("{group}/campaigns/saga/my-permission", forever).status() == 204
+    until = ann.get("{group}/campaigns").text_at("campaigns.0.regulars.1.permission_until")
+    expect until.starts_with("9999-12-31T23:59:59")
+
+    always = `{"from":"0000-01-01T00:00:00+01:00","hard_stop":"2027-03-01T12:00:00Z"}`
+    expect bo.put("{group}/tonight/my-hours", always).status() == 204
+    expect ann.get("{group}/tonight").text_at("players.0.from") == "0000-01-01T00:00:00.000Z"
+  })
+}
+
 test "a campaign ends when its last regular has quit it or left the group" {
   with_server(() => {
     (group, ann, bo, _) = set_up()
