@@ -42,3 +42,4 @@ None.
 - When someone leaves or is removed, their name goes from everything in the group, including their places as a regular, and all open invitations end. The longest-standing player takes over from a host who leaves, and the group ends with its last player.
 - A group has at most 24 players, 100 games, 20 campaigns and 100 open invitations. An account is in at most 50 groups, and has 8 requests open at once.
 - A match is 5 to 720 minutes long. A hard stop may be 24 hours away, and a reported end 12.
+- A time that's outside the years 0 to 9999 in UTC is shown as the nearest one inside them.

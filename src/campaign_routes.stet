@@ -1,6 +1,7 @@
 // The routes for campaigns, and for their regulars' permission.
 import error
 import json { Json }
+import time
 import server/http { Request, Response, SignedIn }
 import server/verbs { Verbs }
 import ./group { Campaign, Minutes, Name, Players }
@@ -15,13 +16,14 @@ pub fn add_routes(edit router: http.Router<Text>) {
   router.write("DELETE /groups/:id/campaigns/:campaign/my-permission", withdraw)
 }
 
-data Regular { name: Text, permission_until: Moment? }
+// A permission may last beyond the year 9999. Unlike a Moment's JSON, `time.format` stops there.
+data Regular { name: Text, permission_until: Text? }
 data CampaignView { name: Text, game: Text, minutes: Int, regulars: List<Regular> }
 data CampaignList is Json { campaigns: List<CampaignView> }
 
 fn view(name: Name, campaign: Campaign) -> CampaignView {
   regulars = campaign.regulars.map(regular => {
-    Regular { name: regular, permission_until: campaign.permissions.get(regular) }
+    Regular { name: regular, permission_until: campaign.permissions.get(regular).map(time.format) }
   })
 
   CampaignView { name, game: campaign.game, minutes: campaign.minutes, regulars }

@@ -1,12 +1,13 @@
 // What a group's players are shown of tonight.
 import json { Json }
+import time
 import ./group { Booking, Group, Hours, Name }
 import ./planner
 import ./sitting_out { SatOut }
 
 pub data PlayerView {
   name: Text,
-  from: Moment,
+  from: Text,  // It may be before the year 0. Unlike a Moment's JSON, `time.format` stops there.
   hard_stop: Moment,
   games: List<Name>,
   campaigns: List<Name>,
@@ -66,7 +67,7 @@ fn player_view(name: Name, hours: Hours, sat_out: SatOut) -> PlayerView {
   Hours { from, hard_stop, games, campaigns, nothing_else } = hours
   PlayerView {
     name,
-    from,
+    from: time.format(from),
     hard_stop,
     games,
     campaigns,
