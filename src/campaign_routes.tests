@@ -1,5 +1,5 @@
 import server/scenarios { TestClient }
-import ./helpers { friend, make_group, sign_up, with_server }
+import ./helpers { accept, friend, make_group, new_code, sign_up, with_server }
 
 with scenarios
 
@@ -45,6 +45,24 @@ test "a regular's permission is recorded until they take it back" {
 
     expect bo.delete(path).status() == 204
     expect not ann.get("{group}/campaigns").contains("permission_until")
+  })
+}
+
+test "a permission goes with its regular, and doesn't come back with their name" {
+  with_server(() => {
+    (group, ann, bo, _) = set_up()
+    saga = "{group}/campaigns/saga"
+    expect bo.put("{saga}/my-permission", `{"until":"2027-03-08T00:00:00Z"}`).status() == 204
+    if each(true, false) {
+      expect bo.delete("{saga}/me").status() == 204
+    } else {
+      expect bo.delete("{group}/me").status() == 204
+      expect accept(sign_up("bob"), group, new_code(ann, group), "bo").status() == 201
+    }
+
+    expect ann.put(saga, with_regulars(["ann", "bo"])).status() == 204
+    expect ann.get("{group}/campaigns").json_at("campaigns.0.regulars")
+      == `[{"name":"ann"},{"name":"bo"}]`
   })
 }
 

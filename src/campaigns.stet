@@ -64,6 +64,10 @@ pub fn Group.set_permission(edit self, me: Name, name: Name, until: Moment?) {
     player_rules.respects_regulars(old self, self, player.account)
   }
 
+  claim if succeeds {
+    @campaigns.get(name) is some(campaign) and campaign.permissions.get(me) == until
+  }
+
   edit campaign = @campaigns.get(name) else fail error.not_found()
   campaign.check_is_regular(me)
   match until {
@@ -78,6 +82,7 @@ pub fn Group.quit_campaign(edit self, me: Name, name: Name) {
   }
 
   claim player_rules.has_same_hours(old self, self)
+  claim if succeeds and @campaigns.get(name) is some(campaign) { not campaign.mentions(me) }
 
   edit campaign = @campaigns.get(name) else fail error.not_found()
   campaign.check_is_regular(me)
@@ -95,10 +100,14 @@ pub fn Group.end_campaign(edit self, me: Name, name: Name) {
 }
 
 fn Campaign.drop_regular(edit self, name: Name) {
-  claim @has_lost_only(old self, name)
+  claim @has_lost_only(old self, name) and not @mentions(name)
 
   @regulars.retain(regular => regular != name)
   @permissions.swap_remove(name)
+}
+
+spec fn Campaign.mentions(self, name: Name) -> Bool {
+  @regulars.has(name) or @permissions.has(name)
 }
 
 spec fn Campaign.has_lost_only(self, earlier: Campaign, name: Name) -> Bool {
@@ -116,6 +125,8 @@ fn Group.drop_from_campaigns(edit self, player: Name) {
   claim every name, campaign in @campaigns {
     (old @campaigns).get(name) is some(earlier) and campaign.has_lost_only(earlier, player)
   }
+
+  claim every _, campaign in @campaigns { not campaign.mentions(player) }
 
   for _, edit campaign in @campaigns { campaign.drop_regular(player) }
 }

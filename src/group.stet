@@ -131,6 +131,11 @@ pub fn Group.remove_player(edit self, name: Name) {
   claim match_rules.all_go_on(old self, self)
   claim @invitations.is_empty() and (@host == old @host or name == old @host)
 
+  // So a newcomer who takes the name gets no hours, copy, place or permission with it.
+  claim not @hours.has(name)
+  claim every _, game in @games { not game.owners.has(name) }
+  claim every _, campaign in @campaigns { not campaign.mentions(name) }
+
   @players.retain((other, _) => other != name)
   @invitations.clear()  // They may have kept a spare code.
   @drop_from_games(name)
