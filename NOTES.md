@@ -6,7 +6,7 @@ None.
 ## Rules that must always hold
 1. My party has a number of players that the game allows.
 2. I'm only booked for a game that I have access to. Only I say what I own.
-3. Our campaign never goes on without me, unless I've given permission. Nobody can give it for me.
+3. Our campaign never goes on without me, unless I've given permission. Nobody can give it for me, and only the host can end the campaign while I'm in it.
 4. No match of mine is planned to start before I'm online, or to end after my hard stop. Nobody can change or clear my hours or my wishes for me.
 5. I'm never booked for two matches at once, even when one overruns.
 6. If I've sat out longer than you, and could take your seat in an ordinary match, I'm not left out while you're booked for it.

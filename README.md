@@ -76,6 +76,7 @@ It's proved that no route saves a plan that fails them, and that a plan passes t
 - A match only starts with an allowed party that has access, with its campaign's regulars or their permission, within its players' hours and wishes, and with no player or campaign that's in another match under way. After that it never gains a player. So if nobody is in two matches under way, no change or overrun puts them in two.
 - Only you change your hours and wishes, or say what you own. The exceptions are that they go when you're removed, a wish or a copy goes with its game or campaign, and hours are forgotten after 12 hours.
 - Only you give your permission, or give up your place in a campaign, unless you're removed or the campaign is ended.
+- Only the host or its last regular ends a campaign. Only a regular adds regulars or changes its length, and nobody changes its game.
 - An outsider can only join a group, by using up an invitation that's still good. Only the host invites anyone or removes someone else.
 - A change is to one group, so other writers wait for at most one group's replanning. A closed account leaves its groups one at a time.
 

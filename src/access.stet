@@ -100,6 +100,13 @@ pub fn State.remove_member(edit self, edit tx: Tx, _member_id: Str) -> Bool {
     every id: Text { not @is_open_to(tx.user_id, id) }
   }
 
+  // State.rules asks this too. Stating it here keeps that proof short.
+  claim every id: Text {
+    if (old @groups).row(id) is some(was) and @groups.row(id) is some(now) {
+      identical(was, now) or respects_hours(was, now, old tx.user_id, old tx.now)
+    }
+  }
+
   State { groups: _ } = self  // A new table won't compile until it's listed here.
   ids = @groups.all_with_key(it => it.account, tx.user_id).keys()
   _ = @change_group(edit tx, ids.first() else return false, (group, me, _) => {

@@ -79,6 +79,7 @@ pub fn Group.set_permission(edit self, me: Name, name: Name, until: Moment?) {
 pub fn Group.quit_campaign(edit self, me: Name, name: Name) {
   claim if @players.get(me) is some(player) {
     player_rules.respects_regulars(old self, self, player.account)
+      and player_rules.respects_campaigns(old self, self, player.account)
   }
 
   claim player_rules.has_same_hours(old self, self)
@@ -101,6 +102,8 @@ pub fn Group.end_campaign(edit self, me: Name, name: Name) {
 
 fn Campaign.drop_regular(edit self, name: Name) {
   claim @has_lost_only(old self, name) and not @mentions(name)
+  claim @game == old @game and @minutes == old @minutes
+  claim @regulars == (old @regulars).filter(regular => regular != name)
 
   @regulars.retain(regular => regular != name)
   @permissions.swap_remove(name)
@@ -127,6 +130,11 @@ fn Group.drop_from_campaigns(edit self, player: Name) {
   }
 
   claim every _, campaign in @campaigns { not campaign.mentions(player) }
+  claim every name, earlier in old @campaigns {
+    @campaigns.get(name) is some(campaign)
+      and (campaign.game == earlier.game and campaign.minutes == earlier.minutes)
+      and campaign.regulars == earlier.regulars.filter(regular => regular != player)
+  }
 
   for _, edit campaign in @campaigns { campaign.drop_regular(player) }
 }

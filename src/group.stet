@@ -127,6 +127,13 @@ pub fn Group.remove_player(edit self, name: Name) {
 
   claim every account: Text { player_rules.respects_owners(old self, self, account) }
   claim every account: Text { player_rules.respects_regulars(old self, self, account) }
+  claim every account: Text {
+    if (old @players).get(name)?.account == account
+        or (old @players).get(old @host)?.account == account {
+      player_rules.respects_campaigns(old self, self, account)
+    }
+  }
+
   claim player_rules.has_same_hours(old self, self)
   claim match_rules.all_go_on(old self, self)
   claim @invitations.is_empty() and (@host == old @host or name == old @host)

@@ -57,6 +57,19 @@ pub fn respects_regulars(was: Group, now: Group, account: Str) -> Bool {
   })
 }
 
+// Whether each campaign has kept its game, has only been taken further by one of its regulars, and
+// has only been ended by the host or by its last regular.
+pub fn respects_campaigns(was: Group, now: Group, account: Str) -> Bool {
+  was.campaigns.all((name, earlier) => match now.campaigns.get(name) {
+    some(later) => later.game == earlier.game
+      and (earlier.regulars.any(regular => is_theirs(was, regular, account))
+        or (later.minutes == earlier.minutes
+          and later.regulars.all(regular => earlier.regulars.has(regular))))
+    none => is_theirs(was, was.host, account)
+      or earlier.regulars.all(regular => is_theirs(was, regular, account))
+  })
+}
+
 fn is_theirs(group: Group, name: Name, account: Str) -> Bool {
   group.players.get(name)?.account == account
 }

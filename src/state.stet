@@ -10,7 +10,7 @@ import ./group { Group, Name }
 import ./match_rules
 import ./membership_rules { keeps_outsiders_out, respects_players }
 import ./plan_rules
-import ./player_rules { respects_hours, respects_owners, respects_regulars }
+import ./player_rules { respects_campaigns, respects_hours, respects_owners, respects_regulars }
 import ./schedule
 
 const max_groups_per_account = 50
@@ -74,6 +74,11 @@ pub State is saved_state.Stored {
     kept_own_places =
       tx.keeps_rule("only a regular can give their permission or their place", own_places)
     proved require kept_own_places
+
+    own_campaigns = all_edits(before, after, (was, now) => respects_campaigns(was, now, account))
+    kept_own_campaigns =
+      tx.keeps_rule("only its regulars change a campaign, and the host may end it", own_campaigns)
+    proved require kept_own_campaigns
 
     own_hours = all_edits(before, after, (was, now) => respects_hours(was, now, account, time))
     kept_own_hours = tx.keeps_rule("only a player can change their own hours and wishes", own_hours)

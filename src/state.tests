@@ -158,6 +158,18 @@ test "only a player can say what they own" {
   expect broken_rule("ann", group => group.set_owned("zed", "quest", true)) == rule
 }
 
+test "only its regulars change a campaign, and the host may end it" {
+  rule = "only its regulars change a campaign, and the host may end it"
+  for (account, broken) in [("bo", none), ("ann", some(rule))] {
+    expect broken_rule(account, group => group.campaigns["saga"].regulars.push("ann")) == broken
+    expect broken_rule(account, group => group.campaigns["saga"].minutes = 5) == broken
+    expect broken_rule(account, group => group.campaigns["saga"].game = "chess") == rule
+  }
+
+  expect broken_rule("ann", group => group.end_campaign("ann", "saga")) is none
+  expect broken_rule("bo", group => group.end_campaign("ann", "saga")) == rule
+}
+
 fn add_zed(edit group: Group, invitation: Str) {
   group.invitations.swap_remove(invitation)
   group.players["zed"] = Player { account: "zed" }
