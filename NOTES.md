@@ -1,7 +1,12 @@
 # Notes
 
 ## Open questions about the spec
-None.
+- **Should rule 5 hold across groups?** Someone with the same hours in two groups is booked in both at once, and can start both matches. Avoiding that would let each group see when they're busy in the other, which rule 7 forbids.
+- **Should the host be able to get round rule 3?** They can end a campaign, or remove a regular, and go on under the same name without that player. Ending one could instead take every regular's consent.
+- **Should one player speak for the rest?** Any player can mark a game `free`, so that friends who don't own it are booked. They can also start a match that names others who are online, which ends those players' wait for a seat. Either could instead need the host, or each player's word.
+- **Should a match with no reported end count for three more hours?** Whoever is online meanwhile is counted as sitting out, and its players are booked for nothing. It could instead be taken to end at its planned time, which would book over a real overrun.
+- **Does rule 6 or rule 8 win when they clash?** Rule 6 does: a player who's needed for a merge is still given a seat that they have the right to, so the merge is put off, and rarely for the whole evening.
+- **If the planner ever proposed a plan that fails its checks, should the group carry on with none?** Today that request fails, even if it's to leave the group. No such plan is known.
 
 ## Rules that must always hold
 1. My party has a number of players that the game allows.
@@ -38,8 +43,9 @@ None.
 - Hours and matches are forgotten 12 hours after they end. A player has one stretch of hours at a time in each group, and groups don't know of each other's plans.
 
 **Groups**
-- Any player can edit or remove a game, but not remove one that a campaign plays. Removing a game forgets who owns it and who wished for it. A campaign keeps its game, and ends when it has no regulars.
+- Any player can edit or remove a game, but not remove one that a campaign plays. Removing a game forgets who owns it and who wished for it. A campaign keeps its game, and ends when it has no regulars. A new one that takes an old one's name waits out the 12 hours after the old one's last session.
 - When someone leaves or is removed, their name goes from everything in the group, including their places as a regular, and all open invitations end. The longest-standing player takes over from a host who leaves, and the group ends with its last player.
+- A closed account leaves its groups one at a time, within seconds.
 - A group has at most 24 players, 100 games, 20 campaigns and 100 open invitations. An account is in at most 50 groups, and has 8 requests open at once.
 - A match is 5 to 720 minutes long. A hard stop may be 24 hours away, and a reported end 12.
 - A time that's outside the years 0 to 9999 in UTC is shown as the nearest one inside them.

@@ -95,6 +95,6 @@ That an account is in at most 50 groups is checked on every change, and isn't pr
 - That if up to five campaigns can all be played with all their regulars, they are. Random evenings are built around such a timetable.
 - That no campaign is left out which would fit beside the booked sessions, that the time sat out is counted rightly as matches really start, overrun and end, and that a plan stands while the evening goes as booked. Random evenings of six players test those against a slow model, which also has to agree with the check of fairness.
 - That parties merge for someone whom no one party has room for, which is the rest of rule 8 in NOTES.md. In random evenings with a free game that could seat them, they never wait for three matches' time. If only some can play that game, a merge can fall through, and rarely does so all evening.
-- How favorites count, the JSON, who may report a match's end, crashes and races, by examples.
+- How favorites count, the JSON, who may report a match's end, that a closed account leaves all its groups, crashes and races, by examples.
 
 The planner is a heuristic, and doesn't always find the best evening.
