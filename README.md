@@ -78,7 +78,7 @@ It's proved that no route saves a plan that fails them, and that a plan passes t
 - Only you give your permission, or give up your place in a campaign, unless you're removed or the campaign is ended.
 - Only the host or its last regular ends a campaign. Only a regular adds regulars or changes its length, and nobody changes its game.
 - An outsider can only join a group, by using up an invitation that's still good. Only the host invites anyone or removes someone else.
-- A change is to one group, so other writers wait for at most one group's replanning. A closed account leaves its groups one at a time.
+- A change is to one group, so a closed account leaves its groups one at a time.
 
 That an account is in at most 50 groups is checked on every change, and isn't proved.
 
@@ -86,7 +86,7 @@ That an account is in at most 50 groups is checked on every change, and isn't pr
 
 - Routes can only reach a group through src/access.stet. Whether they read, list, change or join, the answer or refusal that they get there is the same whatever is in a group that the caller isn't in, and whether or not it exists, unless the caller has a good invitation to it. The proof says nothing of timing, or of ids, which show when they were made. That whole replies are the same too is only tested, on every route.
 - A player can read each of their groups, and their list has just those. A good invitation lets a newcomer in if the name is free and there's room. A player can start any match of theirs that follows the rules.
-- Giving or taking back a permission records just that. Giving up a place ends its permission. Someone who leaves keeps no hours, copy, place or permission for a newcomer of the same name to inherit.
+- A permission that's given is recorded, and one that's taken back is gone. Giving up a place ends its permission. Someone who leaves keeps no hours, copy, place or permission for a newcomer of the same name to inherit.
 - Rounding to minutes never adds to anyone's hours.
 
 ### Only tested
