@@ -34,15 +34,18 @@ pub fn catch_up(edit group: Group, time: Moment) {
   group.playing.retain((_, under_way) => under_way.ends + longest_silence > now)
   group.played.retain(past => past.ends + memory > now)
   group.hours.retain((_, hours) => hours.hard_stop + memory > now)
+  group.breaks.retain((_, pause) => pause.until > now)
 }
 
-// Time changes only the plan and what's been sat out, and ends or forgets what's long past.
+// Time changes only the plan and what's been sat out, and ends or forgets what's past.
 pub spec fn has_only_aged(was: Group, now: Group) -> Bool {
-  Group { players, hours, as_of, playing, played, plan, .. } = now
-  identical(now, Group { ..was, players, hours, as_of, playing, played, plan })
+  Group { players, hours, breaks, as_of, playing, played, plan, .. } = now
+  identical(now, Group { ..was, players, hours, breaks, as_of, playing, played, plan })
     and has_same_accounts(was, now)
     and (every id, under_way in playing { was.playing.get(id) == under_way })
     and (every name, kept in hours { was.hours.get(name) == kept })
+    and (every name, kept in breaks { was.breaks.get(name) == kept })
+    and (every name, given in was.breaks { breaks.has(name) or given.until <= as_of })
     and every name, given in was.hours { hours.has(name) or given.hard_stop + memory <= as_of }
 }
 

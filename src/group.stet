@@ -1,5 +1,5 @@
 // A group of friends. All that a plan depends on is in this one value, so one change covers it.
-part games, campaigns, hours, bookings
+part games, campaigns, hours, absences, bookings
 
 import codec
 import error
@@ -39,6 +39,7 @@ pub data Group {
   games: Map<Name, Game> = Map(),
   campaigns: Map<Name, Campaign> = Map(),
   hours: Map<Name, Hours> = Map(),
+  breaks: Map<Name, Break> = Map(),
   as_of: Moment = Moment.epoch(),       // the minute that the group was last brought up to
   playing: Map<Text, Booking> = Map(),  // the matches under way, by id
   played: List<Booking> = [],
@@ -135,11 +136,15 @@ pub fn Group.remove_player(edit self, name: Name) {
   }
 
   claim player_rules.has_same_hours(old self, self)
+  claim every account: Text {
+    every time: Moment { player_rules.respects_breaks(old self, self, account, time) }
+  }
+
   claim match_rules.all_go_on(old self, self)
   claim @invitations.is_empty() and (@host == old @host or name == old @host)
 
-  // So a newcomer who takes the name gets no hours, copy, place or permission with it.
-  claim not @hours.has(name)
+  // So a newcomer who takes the name gets no hours, break, copy, place or permission with it.
+  claim not @hours.has(name) and not @breaks.has(name)
   claim every _, game in @games { not game.owners.has(name) }
   claim every _, campaign in @campaigns { not campaign.mentions(name) }
 

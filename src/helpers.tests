@@ -48,6 +48,10 @@ pub fn hours(
     .finish()
 }
 
+pub fn break_json(from: Str, until: Str) -> Text {
+  json.object().put("from", at(from)).put("until", at(until)).finish()
+}
+
 // Sets the server's clock to a time such as "19:30".
 pub fn set_clock(clock: Str) {
   wanted = time.parse(at(clock)) else panic("that isn't a time")
@@ -60,15 +64,15 @@ pub fn party_json(game: Str, players: List<Text>) -> Text {
 
 pub data Five { group: Text, tonight: Text, clients: List<TestClient> }
 
-// Ann, Bo, Cy, Di and Ed are free from 19:00 to 21:00, with one game, for four, of 30 minutes.
-pub fn five_friends() -> Five {
+// Ann, Bo, Cy, Di and Ed are free from 19:00, with one game, for four, of 30 minutes.
+pub fn five_friends(hard_stop: Str = "21:00", game: Str = "heist") -> Five {
   ann = sign_up("ann")
   group = make_group(ann, "ann")
-  _ = ann.put("{group}/games/heist", `{"party_sizes":[4],"minutes":30,"access":"free"}`)
+  _ = ann.put("{group}/games/{game}", `{"party_sizes":[4],"minutes":30,"access":"free"}`)
   var clients: List<TestClient> = [ann]
   for name in ["bo", "cy", "di", "ed"] { clients.push(friend(ann, group, name)) }
   for client in clients {
-    _ = client.put("{group}/tonight/my-hours", hours("19:00", "21:00"))
+    _ = client.put("{group}/tonight/my-hours", hours("19:00", hard_stop))
   }
 
   Five { group, tonight: "{group}/tonight", clients }

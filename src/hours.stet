@@ -39,7 +39,10 @@ pub fn Group.set_hours(edit self, me: Name, take given: Hours, now: Moment) {
   @hours[me] = hours
 }
 
-pub fn Group.clear_hours(edit self, name: Name) { @hours.retain((other, _) => other != name) }
+pub fn Group.clear_hours(edit self, name: Name) {
+  @hours.retain((other, _) => other != name)
+  @clear_break(name)
+}
 
 fn Group.drop_stale_wishes(edit self) {
   claim identical(self, Group { ..old self, hours: @hours })

@@ -6,8 +6,8 @@ import server/request_search
 import server/scenarios { Reply, TestClient, anonymous, day, move_clock, power_loss, start, wait }
 import server/two_worlds
 import ./helpers {
-  Five, at, five_friends, set_clock, accept, friend, hours, make_group, new_code, party_json,
-  sign_up, with_server,
+  Five, at, break_json, five_friends, set_clock, accept, friend, hours, make_group, new_code,
+  party_json, sign_up, with_server,
 }
 
 const first_four = `{"game":"heist","players":["ann","bo","cy","di"]}`
@@ -94,6 +94,7 @@ fn set_up_customer(name: Str) -> Customer {
 
   for client in [host, player] {
     _ = client.put("{group}/tonight/my-hours", hours("09:00", "12:00", games, campaigns))
+    _ = client.put("{group}/tonight/my-break", break_json("11:00", "11:30"))
   }
 
   matches = "{group}/tonight/matches"
@@ -130,6 +131,7 @@ fn begin_an_evening(client: TestClient, group: Str, name: Str) -> Reply {
     client.put("{group}/games/quest/my-copy", ""),
     client.put("{group}/campaigns/saga", campaign.finish()),
     client.put("{group}/tonight/my-hours", hours("09:00", "11:00", ["quest"], ["saga"])),
+    client.put("{group}/tonight/my-break", break_json("10:30", "11:00")),
   ]
 
   expect replies.all(reply => reply.status() == 204)

@@ -33,6 +33,17 @@ fn is_unchanged(
       or later.campaigns == campaigns.filter(name => all_campaigns.has(name)))
 }
 
+// Whether the other players' breaks are as they were, unless they're over or their player has gone.
+pub fn respects_breaks(was: Group, now: Group, account: Str, time: Moment) -> Bool {
+  now.breaks.all((name, pause) => is_theirs(now, name, account) or was.breaks.get(name) == pause)
+    and was.breaks.all((name, pause) => {
+      now.breaks.has(name)
+        or is_theirs(now, name, account)
+        or not now.players.has(name)
+        or pause.until <= time
+    })
+}
+
 // Whether the other players own just what they did, of the games that the group still has.
 pub fn respects_owners(was: Group, now: Group, account: Str) -> Bool {
   now.games.all((name, game) => {
@@ -92,6 +103,10 @@ pub proof fn upkeep_takes_nothing(was: Group, aged: Group, now: Group, account: 
   claim if aged.as_of <= time
       and (has_same_hours(aged, now) or respects_hours(aged, now, account, time)) {
     respects_hours(was, now, account, time)
+  }
+
+  claim if aged.as_of <= time and respects_breaks(aged, now, account, time) {
+    respects_breaks(was, now, account, time)
   }
 
   claim if respects_regulars(aged, now, account) { respects_regulars(was, now, account) }

@@ -10,7 +10,9 @@ import ./group { Group, Name }
 import ./match_rules
 import ./membership_rules { keeps_outsiders_out, respects_players }
 import ./plan_rules
-import ./player_rules { respects_campaigns, respects_hours, respects_owners, respects_regulars }
+import ./player_rules {
+  respects_breaks, respects_campaigns, respects_hours, respects_owners, respects_regulars,
+}
 import ./schedule
 
 const max_groups_per_account = 50
@@ -83,6 +85,10 @@ pub State is saved_state.Stored {
     own_hours = all_edits(before, after, (was, now) => respects_hours(was, now, account, time))
     kept_own_hours = tx.keeps_rule("only a player can change their own hours and wishes", own_hours)
     proved require kept_own_hours
+
+    own_breaks = all_edits(before, after, (was, now) => respects_breaks(was, now, account, time))
+    kept_own_breaks = tx.keeps_rule("only a player can set or end their own break", own_breaks)
+    proved require kept_own_breaks
 
     own_copies = all_edits(before, after, (was, now) => respects_owners(was, now, account))
     kept_own_copies = tx.keeps_rule("only a player can say what they own", own_copies)

@@ -1,5 +1,5 @@
 // These tests break each rule in `State.rules` on purpose, since the routes never do.
-import ./group { Booking, Campaign, Game, Hours, Player }
+import ./group { Booking, Break, Campaign, Game, Hours, Player }
 import ./samples { add_campaign, add_game, group_of, minute, party }
 
 // Ann and Bo, who have a campaign. Each one's account is the same as their name.
@@ -100,6 +100,7 @@ fn under_way() -> Group {
   add_game(edit group, "chess", [2], 30, :own_copy, ["cy"])
   group.hours["cy"].games = ["chess", "quest"]
   group.hours["cy"].campaigns = ["saga"]
+  group.breaks["cy"] = Break { from: minute(90), until: minute(100) }
   group.playing["m"] = quest(["bo"], "saga")
   group.invitations = Map.of_pairs([("expired", minute(0)), ("good", minute(1))])
   Group { ..group, as_of: minute(0) }
@@ -144,6 +145,19 @@ test "only a player can change their own hours and wishes" {
   expect broken_rule("bo", group => group.remove_game("chess")) is none
   expect broken_rule("ann", group => group.end_campaign("ann", "saga")) is none
   expect broken_rule("ann", group => group.dismiss("ann", "cy")) is none
+}
+
+test "only a player can set or end their own break" {
+  rule = "only a player can set or end their own break"
+  for (account, broken) in [("cy", none), ("ann", some(rule))] {
+    expect broken_rule(account, group => group.clear_break("cy")) == broken
+    expect broken_rule(account, group => group.breaks["cy"].from = minute(91)) == broken
+    expect broken_rule(account, group => group.breaks["cy"].until = minute(101)) == broken
+  }
+
+  dinner = Break { from: minute(60), until: minute(90) }
+  expect broken_rule("bo", group => group.breaks["bo"] = dinner) is none
+  expect broken_rule("ann", group => group.breaks["bo"] = dinner) == rule
 }
 
 test "only a player can say what they own" {

@@ -3,7 +3,7 @@ import json { Json }
 import server/http { Created, Reply, Request, Response, SignedIn }
 import server/verbs { Verbs }
 import ./evening
-import ./group { Hours, Name, Party, Players }
+import ./group { Break, Hours, Name, Party, Players }
 import ./schedule
 import ./state { change_group, database }
 import ./tonight_view { TonightView }
@@ -12,6 +12,8 @@ pub fn add_routes(edit router: http.Router<Text>) {
   router.read("GET /groups/:id/tonight", show)
   router.write("PUT /groups/:id/tonight/my-hours", set_hours)
   router.write("DELETE /groups/:id/tonight/my-hours", clear_hours)
+  router.write("PUT /groups/:id/tonight/my-break", set_break)
+  router.write("DELETE /groups/:id/tonight/my-break", clear_break)
   router.write("POST /groups/:id/tonight/matches", start_match)
   router.write("PUT /groups/:id/tonight/matches/:match_id/end", set_end)
   router.write("POST /groups/:id/tonight/matches/:match_id/finish", finish_match)
@@ -45,6 +47,22 @@ fn set_hours(caller: SignedIn<Text>, request: Request, id: Str, form: HoursForm)
 fn clear_hours(caller: SignedIn<Text>, request: Request, id: Str) -> Response {
   change_group(caller, request, id, (group, me, _) => {
     group.clear_hours(me)
+    http.empty(204)
+  })
+}
+
+data BreakForm is Json { from: Moment, until: Moment }
+
+fn set_break(caller: SignedIn<Text>, request: Request, id: Str, form: BreakForm) -> Response {
+  change_group(caller, request, id, (group, me, tx) => {
+    group.set_break(me, Break { from: form.from, until: form.until }, tx.now)
+    http.empty(204)
+  })
+}
+
+fn clear_break(caller: SignedIn<Text>, request: Request, id: Str) -> Response {
+  change_group(caller, request, id, (group, me, _) => {
+    group.clear_break(me)
     http.empty(204)
   })
 }

@@ -3,7 +3,6 @@ import json { Json }
 import time
 import ./group { Booking, Group, Hours, Name }
 import ./planner
-import ./sitting_out { SatOut }
 
 pub data PlayerView {
   name: Text,
@@ -14,7 +13,12 @@ pub data PlayerView {
   nothing_else: Bool,
   minutes_waiting: Int,
   minutes_sat_out: Int,
+  pause: BreakView?,
 }
+
+pub PlayerView is Json { pause as "break" }
+
+pub data BreakView { from: Text, until: Moment }  // It may begin as early as its player's hours.
 
 pub data MatchView {
   id: Text? = none,  // Only a match that's under way has one.
@@ -42,9 +46,7 @@ pub fn of(group: Group) -> TonightView {
     plan: group.plan.map(match_view),
     is_plan_cut_short: group.plan.size >= planner.max_bookings,
     played: group.played.map(match_view),
-    players: group.hours.map(
-      (name, hours) => player_view(name, hours, group.players[name].sat_out)
-    ),
+    players: group.hours.map((name, hours) => player_view(group, name, hours)),
   }
 }
 
@@ -63,7 +65,8 @@ fn playing_view(group: Group, id: Str, under_way: Booking) -> MatchView {
   MatchView { ..match_view(under_way), id, ends, kept_late }
 }
 
-fn player_view(name: Name, hours: Hours, sat_out: SatOut) -> PlayerView {
+fn player_view(group: Group, name: Name, hours: Hours) -> PlayerView {
+  sat_out = group.players[name].sat_out
   Hours { from, hard_stop, games, campaigns, nothing_else } = hours
   PlayerView {
     name,
@@ -74,5 +77,7 @@ fn player_view(name: Name, hours: Hours, sat_out: SatOut) -> PlayerView {
     nothing_else,
     minutes_waiting: sat_out.since_last_match,
     minutes_sat_out: sat_out.recently,
+    pause: group.breaks.get(name)
+      .map(it => BreakView { from: time.format(it.from), until: it.until }),
   }
 }

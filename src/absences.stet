@@ -1,0 +1,26 @@
+// The times that a player is away from their hours.
+part of group
+
+// It takes the time from `from` up to `until`, so a match may end as it begins or start as it ends.
+pub data Break { from: Moment, until: Moment }
+
+pub fn Group.set_break(edit self, me: Name, given: Break, now: Moment) {
+  // Time is kept in whole minutes, and rounding never takes from anyone's break.
+  claim if succeeds {
+    @breaks.get(me) is some(saved) and saved.from <= given.from and saved.until >= given.until
+  }
+
+  // Rounding would make a whole minute of some breaks that have no time.
+  error.check(given.from < given.until, "The break ends before it begins.", code: "no_time")
+  pause = Break { from: given.from.round_down(1m), until: given.until.round_up(1m) }
+  error.check(pause.until > now, "The break is over.", code: "in_the_past")
+  is_within_hours =
+    @hours.get(me) is some(hours) and hours.from <= pause.from and pause.until <= hours.hard_stop
+  if not is_within_hours {
+    fail error.conflict("The break isn't within your hours.", code: "outside_hours")
+  }
+
+  @breaks[me] = pause
+}
+
+pub fn Group.clear_break(edit self, name: Name) { @breaks.retain((other, _) => other != name) }
