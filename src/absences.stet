@@ -4,6 +4,10 @@ part of group
 // It takes the time from `from` up to `until`, so a match may end as it begins or start as it ends.
 pub data Break { from: Moment, until: Moment }
 
+pub fn Group.has_break_during(self, name: Name, starts: Moment, ends: Moment) -> Bool {
+  @breaks.get(name) is some(pause) and pause.from < ends and starts < pause.until
+}
+
 pub fn Group.set_break(edit self, me: Name, given: Break, now: Moment) {
   // Time is kept in whole minutes, and rounding never takes from anyone's break.
   claim if succeeds {

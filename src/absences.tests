@@ -1,7 +1,25 @@
-import server/scenarios { power_loss, start }
-import ./helpers { Five, at, break_json, five_friends, hours, set_clock, with_server }
+import json
+import server/scenarios { Reply, power_loss, start }
+import ./helpers { Five, at, break_json, five_friends, hours, party_json, set_clock, with_server }
 
 with scenarios
+
+const the_four: List<Text> = ["ann", "bo", "cy", "di"]
+
+fn start_times(shown: Reply) -> List<Text> {
+  List.filled_by(shown.int_at("plan.size"), i => shown.text_at("plan.{i}.starts"))
+}
+
+// Returns the match's path.
+fn Five.start_the_four(self) -> Text {
+  started = @clients[0].post("{@tonight}/matches", party_json("quad", the_four))
+  "{@tonight}/matches/{started.text_at("id")}"
+}
+
+fn Five.finish_at(self, started: Str, clock: Str) {
+  set_clock(clock)
+  expect @clients[0].post("{started}/finish", "").status() == 204
+}
 
 // ## Breaks
 
@@ -78,5 +96,53 @@ test "a break from before the year 0 is shown in RFC 3339" {
         .status()
       == 204
     expect ed.get(tonight).text_at("players.4.break.from") == "0000-01-01T00:00:00.000Z"
+  })
+}
+
+test "no match is planned or started that overlaps a break, but one may run into it" {
+  with_server(() => {
+    five = five_friends("22:00", "quad")
+    (tonight, ann, di) = (five.tonight, five.clients[0], five.clients[3])
+    _ = five.clients[4].delete("{tonight}/my-hours")
+    expect di.put("{tonight}/my-break", break_json("20:00", "20:45")).status() == 204
+    expect start_times(ann.get(tonight)) == ["19:00", "19:30", "20:45", "21:15"].map(it => at(it))
+
+    if each(true, false) {
+      set_clock("19:31")
+      refused = ann.post("{tonight}/matches", party_json("quad", the_four))
+      expect refused.status() == 409 and refused.text_at("error") == "outside_hours"
+      return
+    }
+
+    set_clock("19:30")
+    started = five.start_the_four()
+    expect ann.get(tonight).json_at("playing.0.kept_late") == "[]"
+    _ = ann.put("{started}/end", json.object().put("ends", at("20:10")).finish())
+    expect ann.get(tonight).json_at("playing.0.kept_late") == `["di"]`
+    five.finish_at(started, "20:10")
+  })
+}
+
+test "the plan takes back the time of a break that's removed" {
+  with_server(() => {
+    Five { tonight, clients, .. } = five_friends()
+    for client in clients[3..] {
+      _ = client.put("{tonight}/my-break", break_json("20:00", "21:00"))
+    }
+
+    expect clients[0].get(tonight).int_at("plan.size") == 2
+    _ = clients[3].delete("{tonight}/my-break")
+    expect clients[0].get(tonight).int_at("plan.size") == 4
+  })
+}
+
+test "someone on a break isn't sitting out" {
+  with_server(() => {
+    five = five_friends("22:00", "quad")
+    (tonight, ed) = (five.tonight, five.clients[4])
+    set_clock("19:00")
+    _ = ed.put("{tonight}/my-break", break_json("19:00", "20:00"))
+    for ends in ["19:30", "20:00"] { five.finish_at(five.start_the_four(), ends) }
+    expect ed.get(tonight).int_at("players.4.minutes_sat_out") == 0
   })
 }

@@ -45,6 +45,10 @@ pub fn refusal(group: Group, booking: Booking) -> Refusal? {
     return :outside_hours
   }
 
+  if party.players.any(name => group.has_break_during(name, booking.starts, booking.ends)) {
+    return :outside_hours
+  }
+
   if not party.players.all(name => group.hours.get(name) is some(hours) and accepts(hours, party)) {
     return :unwanted
   }
@@ -94,6 +98,7 @@ pub spec fn is_allowed(group: Group, booking: Booking) -> Bool {
     and has_its_regulars(group, booking)
     and has_usual_length(group, booking)
     and is_within_hours(group, booking)
+    and is_clear_of_breaks(group, booking)
     and is_wanted(group, booking.party)
 }
 
@@ -144,6 +149,14 @@ pub spec fn is_within_hours(group: Group, booking: Booking) -> Bool {
     group.hours.get(player) is some(hours)
       and booking.starts >= hours.from
       and hours.hard_stop >= booking.ends
+  }
+}
+
+pub spec fn is_clear_of_breaks(group: Group, booking: Booking) -> Bool {
+  every player in booking.party.players {
+    if group.breaks.get(player) is some(pause) {
+      booking.ends <= pause.from or booking.starts >= pause.until
+    }
   }
 }
 

@@ -1,4 +1,4 @@
-import ./samples { add_campaign, add_game, group_of, minute, party }
+import ./samples { add_break, add_campaign, add_game, group_of, minute, party }
 
 fn friends() -> Group {
   var group = group_of(["ann", "bo", "cy"], 0, 120)
@@ -31,6 +31,15 @@ test "a match may end at a hard stop, but not after it" {
   expect refusal_of(group, pair, 91, 120) == :wrong_length
   expect refusal_of(group, pair, -1, 29) == :outside_hours
   expect refusal_of(group, party("quest", ["zed"]), 0, 30) == :outside_hours
+}
+
+test "a match may end as a break begins or start as it ends, but not overlap it" {
+  var group = friends()
+  add_break(edit group, "bo", 50, 55)
+  for starts in 0..=90 {
+    expect refusal_of(group, party("chess", ["ann", "bo"]), starts, starts + 30)
+      == if starts <= 20 or starts >= 55 { none } else { some(Refusal.outside_hours) }
+  }
 }
 
 test "a campaign needs each regular, or their permission for the whole session" {

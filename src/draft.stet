@@ -247,9 +247,8 @@ fn Draft.open_round(edit self, problem: Problem) {
 
 // The longest match that they could start at this time, if nothing more were booked.
 fn Draft.room_at(self, problem: Problem, player: Int, time: Int) -> Int {
-  attendee = problem.attendees[player]
-  if time < attendee.from or time < @statuses[player].free_at { return 0 }
-  var until = attendee.hard_stop
+  if time < @statuses[player].free_at { return 0 }
+  var until = problem.attendees[player].online_until(time)
   for slot in @reserved {
     if includes(slot.crew, player) and time < slot.ends { until = min(until, slot.starts) }
   }
@@ -289,12 +288,14 @@ fn Draft.occupy(edit self, crew: Crew, until: Int) {
   }
 }
 
-// When anyone arrives, leaves, finishes a match or starts a reserved session.
+// When anyone arrives, leaves, begins or ends a break, finishes a match or starts a reserved
+// session.
 fn Draft.event_times(self, problem: Problem) -> List<Int> {
   var times = @reserved.map(slot => slot.starts)
   times.push(@busy_until)
   for player, attendee in problem.attendees {
     times.extend([attendee.from, attendee.hard_stop, @statuses[player].free_at])
+    if attendee.pause is some(pause) { times.extend([pause.from, pause.until]) }
   }
 
   times
@@ -325,7 +326,7 @@ fn Draft.count_sitting_out(edit self, problem: Problem, until: Int) {
     attendee = problem.attendees[player]
     if status.free_at > @now {
       status.sat_out.play()
-    } else if @busy_until > @now and attendee.from <= @now < attendee.hard_stop {
+    } else if @busy_until > @now and attendee.online_until(@now) > @now {
       status.sat_out.sit(until - @now)
     }
   }

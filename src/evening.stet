@@ -1,7 +1,7 @@
 // The evening as it happens: matches start, overrun and finish, and time passes.
 import error
 import ./booking_rules
-import ./group { Booking, Group, Name, Party }
+import ./group { Booking, Break, Group, Name, Party }
 import ./sitting_out
 
 // A match that has overrun for this long, with no word from its players, is taken to be over.
@@ -55,7 +55,7 @@ spec fn has_same_accounts(was: Group, now: Group) -> Bool {
 }
 
 // Counts the time since `as_of`. No match has started or been finished in it, and nobody's hours
-// have changed, so hours that are entered late earn nothing.
+// or break have changed, so hours that are entered late earn nothing, and a break costs nothing.
 fn count_sitting_out(edit group: Group, now: Moment) {
   claim identical(group, Group { ..old group, players: group.players })
   claim has_same_accounts(old group, group)
@@ -66,12 +66,17 @@ fn count_sitting_out(edit group: Group, now: Moment) {
     plays_until = playing_until(group.playing, since, now, party => party.players.has(name))
     if plays_until > since { player.sat_out.play() }
     if group.hours.get(name) is some(hours) {
-      sat = min(others_play_until, hours.hard_stop) - max(plays_until, hours.from)
+      (from, until) = (max(plays_until, hours.from), min(others_play_until, hours.hard_stop))
+      sat = until - from - time_on_break(group.breaks.get(name), from, until)
       if sat > 0s { player.sat_out.sit(sat / 1m) }
     }
 
     player.sat_out.fade(since, now)
   }
+}
+
+fn time_on_break(pause: Break?, from: Moment, until: Moment) -> Duration {
+  if pause is some(it) { max(min(until, it.until) - max(from, it.from), 0s) } else { 0s }
 }
 
 // How far from `since` towards `now` any of these parties has played.

@@ -1,4 +1,6 @@
-import ./samples { add_campaign, add_game, add_player, group_of, minute, party, thursday }
+import ./samples {
+  add_break, add_campaign, add_game, add_player, group_of, minute, party, thursday,
+}
 import ./sitting_out { SatOut }
 
 fn friends() -> Group {
@@ -68,6 +70,17 @@ test "sitting out is time online without a match, while others have one" {
   expect sat_out(group, "cy") == (0, 40) and sat_out(group, "ann") == (5, 5)
   catch_up(edit group, minute(65) + 24h * 14)
   expect sat_out(group, "cy") == (0, 10)
+}
+
+test "a break isn't sitting out, and takes back no minute that was already counted" {
+  var group = friends()
+  _ = start(edit group, "ann", "m", party("chess", ["ann"]))
+  catch_up(edit group, minute(10))
+  add_break(edit group, "bo", 0, 25)
+  add_break(edit group, "cy", 15, 20)
+  catch_up(edit group, minute(each(10, 17, 25)))
+  catch_up(edit group, minute(30))
+  expect sat_out(group, "bo") == (15, 15) and sat_out(group, "cy") == (25, 25)
 }
 
 test "only what was sat out before Thursday began is halved" {

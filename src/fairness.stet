@@ -6,7 +6,7 @@
 part proofs/fairness
 
 import ./fair_rules
-import ./forecast { Span, Timeline, minute_of, overlaps_any, span_of }
+import ./forecast { Presence, Span, Timeline, minute_of, overlaps_any, span_of }
 import ./group { Booking, Game, Group, Name }
 import ./plan_rules { has_sound_plan }
 import ./sitting_out { SatOut }
@@ -27,7 +27,7 @@ pub fn is_fair(group: Group) -> Bool {
 data Roster { timeline: Timeline, attendees: List<Attendee> }
 
 data Attendee {
-  hours: Span,
+  presence: Presence,
   matches: List<Span>,
   sessions: List<Span>,
   sat_out: List<SatOut>,   // by the timeline's times
@@ -53,7 +53,7 @@ fn Attendee.of(group: Group, timeline: Timeline, name: Name) -> Attendee {
   hours = group.hours[name]
   matches = forecast.matches_of(group, name)
   Attendee {
-    hours: Span { starts: minute_of(group, hours.from), ends: minute_of(group, hours.hard_stop) },
+    presence: Presence.of(group, name),
     sat_out: timeline.sat_out(group, name, matches),
     matches,
     sessions: sessions_of(group, name),
@@ -219,8 +219,7 @@ fn Roster.can_play(self, group: Group, player: Int, index: Int, starts: Int) -> 
   attendee = @attendees[player]
   ends = starts + group.games.value_at(index).minutes
   attendee.is_willing[index]
-    and attendee.hours.starts <= starts
-    and ends <= attendee.hours.ends
+    and attendee.presence.covers(starts, ends)
     and not overlaps_any(attendee.sessions, starts, ends)
 }
 

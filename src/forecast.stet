@@ -29,6 +29,27 @@ pub fn overlaps_any(spans: [Span], starts: Int, ends: Int) -> Bool {
   spans.any(span => span.starts < ends and starts < span.ends)
 }
 
+// When a player is online.
+pub data Presence { hours: Span, pause: Span? }
+
+pub fn Presence.of(group: Group, name: Name) -> Presence {
+  proved require group.hours.has(name)
+  claim result.describes(group, name)
+
+  hours = group.hours[name]
+  Presence {
+    hours: Span { starts: minute_of(group, hours.from), ends: minute_of(group, hours.hard_stop) },
+    pause: group.breaks.get(name)
+      .map(it => Span { starts: minute_of(group, it.from), ends: minute_of(group, it.until) }),
+  }
+}
+
+pub fn Presence.covers(self, starts: Int, ends: Int) -> Bool {
+  @hours.starts <= starts
+    and ends <= @hours.ends
+    and not (@pause is some(pause) and pause.starts < ends and starts < pause.ends)
+}
+
 // This player's matches, under way and planned. With none, it's everyone's.
 pub fn matches_of(group: Group, name: Name?) -> List<Span> {
   claim are_matches_of(result, group, name)
@@ -73,6 +94,8 @@ fn event_times(group: Group) -> List<Int> {
   [fades_at(group)]
     + group.hours.map((_, hours) => minute_of(group, hours.from))
     + group.hours.map((_, hours) => minute_of(group, hours.hard_stop))
+    + group.breaks.map((_, pause) => minute_of(group, pause.from))
+    + group.breaks.map((_, pause) => minute_of(group, pause.until))
     + group.playing.map((_, under_way) => rest_of(group, under_way).ends)
     + group.plan.map(booking => minute_of(group, booking.starts))
     + group.plan.map(booking => minute_of(group, booking.ends))
@@ -99,8 +122,7 @@ pub fn Timeline.sat_out(self, group: Group, name: Name, matches: [Span]) -> List
   claim result.size == @times.size
   claim every i in 0..result.size { counts(result[i]) == sat_out_by(group, name, @times[i]) }
 
-  hours = group.hours[name]
-  (from, hard_stop) = (minute_of(group, hours.from), minute_of(group, hours.hard_stop))
+  presence = Presence.of(group, name)
   fades = fades_at(group)
   var sat_out = group.players[name].sat_out
   var by_time: List<SatOut> = [sat_out]
@@ -112,7 +134,7 @@ pub fn Timeline.sat_out(self, group: Group, name: Name, matches: [Span]) -> List
     proof a_stretch_is_spent_in_one_way(group, name, starts, ends)
     if overlaps_any(matches, starts, starts + 1) {
       sat_out.play()
-    } else if @has_match[next - 1] and from <= starts < hard_stop {
+    } else if @has_match[next - 1] and presence.covers(starts, starts + 1) {
       sat_out.sit(ends - starts)
     }
 
@@ -173,6 +195,17 @@ pub spec fn is_online(group: Group, name: Name, starts: Int, ends: Int) -> Bool 
   group.hours.get(name) is some(hours)
     and minute_of(group, hours.from) <= starts
     and ends <= minute_of(group, hours.hard_stop)
+    and if group.breaks.get(name) is some(pause) {
+      ends <= minute_of(group, pause.from) or minute_of(group, pause.until) <= starts
+    }
+}
+
+pub spec fn Presence.describes(self, group: Group, name: Name) -> Bool {
+  every starts: Int {
+    every ends: Int {
+      @covers(starts, ends) == is_online(group, name, starts, ends)
+    }
+  }
 }
 
 pub spec fn are_matches_of(spans: [Span], group: Group, name: Name?) -> Bool {

@@ -89,7 +89,7 @@ fn Draft.party_for(self, problem: Problem, player: Int, opening: Opening) -> Slo
   var spare = players_in(able)
   spare.sort_by(other => {
     Status { free_at, sat_out, .. } = @statuses[other]
-    ready_at = max(@now, max(free_at, problem.attendees[other].from))
+    ready_at = max(@now, max(free_at, problem.attendees[other].online_since(starts)))
     (-ready_at, sat_out.since_last_match, sat_out.recently)
   })
 

@@ -1,6 +1,6 @@
 import ./fairness
 import ./plan_rules
-import ./samples { add_campaign, add_game, add_player, group_of, minute, thursday }
+import ./samples { add_break, add_campaign, add_game, add_player, group_of, minute, thursday }
 
 // The plan as lines such as "0 chess: ann bo", which begin with the minute that the match starts.
 fn plan(group: Group) -> List<Text> {
@@ -87,6 +87,20 @@ test "a campaign goes on without a regular only if they permit it and can't make
   expect plan(group).is_empty()
   group.set_permission("cy", "saga", none)
   expect plan(group).is_empty()
+}
+
+test "a session waits for a regular's break, and goes on without them only if they permit it" {
+  var group = group_of(["ann", "bo"], 0, 120)
+  add_game(edit group, "quest", [1, 2], 60)
+  group.games["quest"].campaigns_only = true
+  add_campaign(edit group, "saga", "quest", 60, ["ann", "bo"])
+  group.hours["ann"].campaigns = ["saga"]
+  add_break(edit group, "bo", 50, 61)
+  expect plan(group).is_empty()
+  group.set_permission("bo", "saga", minute(120))
+  expect plan(group) == ["0 saga: ann"]
+  add_break(edit group, "bo", 50, 60)
+  expect plan(group) == ["60 saga: ann bo"]
 }
 
 test "a campaign isn't booked unless it's asked for, or twice in a night" {

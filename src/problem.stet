@@ -23,7 +23,36 @@ const listed_liking = 13
 const favorite_liking = 15
 const novelty_liking = 3  // added for a listed game, until they've played it tonight
 
-data Attendee { name: Name, from: Int, hard_stop: Int }
+data Pause { from: Int, until: Int }
+data Attendee { name: Name, from: Int, hard_stop: Int, pause: Pause? = none }
+
+fn Attendee.of(group: Group, name: Name, hours: Hours) -> Attendee {
+  Attendee {
+    name,
+    from: (hours.from - group.as_of) / 1m,
+    hard_stop: (hours.hard_stop - group.as_of) / 1m,
+    pause: group.breaks.get(name).map(it => Pause {
+      from: (it.from - group.as_of) / 1m,
+      until: (it.until - group.as_of) / 1m,
+    }),
+  }
+}
+
+// When they next have to stop. It's no later than this time if they're offline then.
+fn Attendee.online_until(self, time: Int) -> Int {
+  if time < @from { return time }
+  if @pause is some(pause) and time < pause.until {
+    min(pause.from, @hard_stop)
+  } else {
+    @hard_stop
+  }
+}
+
+// When they last came online, for a time at which they are.
+fn Attendee.online_since(self, time: Int) -> Int {
+  if @pause is some(pause) and pause.until <= time { max(pause.until, @from) } else { @from }
+}
+
 data Fan { player: Int, liking: Int }
 
 // A game, and who could play an ordinary match of it.
@@ -48,12 +77,7 @@ data Problem {
 data Slot { offer: Int, request: Int? = none, crew: Crew, starts: Int, ends: Int }
 
 fn Problem.of(group: Group) -> Problem {
-  attendees = group.hours.map((name, hours) => Attendee {
-    name,
-    from: (hours.from - group.as_of) / 1m,
-    hard_stop: (hours.hard_stop - group.as_of) / 1m,
-  })
-
+  attendees = group.hours.map((name, hours) => Attendee.of(group, name, hours))
   fades_at = (sitting_out.next_fade(group.as_of) - group.as_of) / 1m
   var problem = Problem { as_of: group.as_of, fades_at, attendees }
   for name, game in group.games { problem.offers.push(problem.offer(group, name, game)) }

@@ -1,5 +1,7 @@
 // Builds groups for the tests that need no server. Times are minutes from the start of the evening.
-import ./group { Access, Campaign, Game, Group, Hours, Minutes, Name, Party, PartySizes, Player }
+import ./group {
+  Access, Break, Campaign, Game, Group, Hours, Minutes, Name, Party, PartySizes, Player,
+}
 
 pub fn minute(count: Int) -> Moment { Moment.from_seconds(1_803_927_600) + 1m * count }
 
@@ -16,6 +18,10 @@ pub fn group_of(names: [Name], from: Int, hard_stop: Int) -> Group {
 pub fn add_player(edit group: Group, name: Name, from: Int, hard_stop: Int) {
   group.players[name] = Player { account: name }
   group.hours[name] = Hours { from: minute(from), hard_stop: minute(hard_stop) }
+}
+
+pub fn add_break(edit group: Group, name: Name, from: Int, until: Int) {
+  group.breaks[name] = Break { from: minute(from), until: minute(until) }
 }
 
 pub fn add_game(

@@ -54,6 +54,7 @@ fn goes_as_booked(before: Group, after: Group) -> Bool {
   before.games == after.games
     and before.campaigns == after.campaigns
     and before.hours == after.hours
+    and before.breaks == after.breaks
     and timeline(before) == timeline(after)
 }
 

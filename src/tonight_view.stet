@@ -27,7 +27,8 @@ pub data MatchView {
   players: List<Name>,
   starts: Moment,
   ends: Moment,
-  kept_late: List<Name>? = none,  // those whom a match that's under way keeps past their hours
+  // those whom a match under way keeps past their hours or into a break
+  kept_late: List<Name>? = none,
 }
 
 pub data TonightView is Json {
@@ -59,7 +60,7 @@ fn playing_view(group: Group, id: Str, under_way: Booking) -> MatchView {
   ends = under_way.expected_end(group.as_of)
   kept_late = under_way.party.players.filter(name => {
     hours = group.hours.get(name) else return true
-    hours.hard_stop < ends
+    hours.hard_stop < ends or group.has_break_during(name, under_way.starts, ends)
   })
 
   MatchView { ..match_view(under_way), id, ends, kept_late }

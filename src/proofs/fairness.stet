@@ -10,9 +10,7 @@ spec fn Roster.describes(self, group: Group) -> Bool {
 }
 
 spec fn Attendee.describes(self, group: Group, timeline: Timeline, name: Name) -> Bool {
-  group.hours.get(name) is some(hours)
-    and @hours.starts == minute_of(group, hours.from)
-    and @hours.ends == minute_of(group, hours.hard_stop)
+  @presence.describes(group, name)
     and forecast.are_matches_of(@matches, group, name)
     and are_sessions_of(@sessions, group, name)
     and @sat_out.size == timeline.times.size

@@ -6,6 +6,9 @@ spec fn is_eventful(group: Group, time: Int) -> Bool {
     or (any _, hours in group.hours {
       time == minute_of(group, hours.from) or time == minute_of(group, hours.hard_stop)
     })
+    or (any _, pause in group.breaks {
+      time == minute_of(group, pause.from) or time == minute_of(group, pause.until)
+    })
     or (any _, under_way in group.playing {
       time == minute_of(group, under_way.expected_end(group.as_of))
     })
