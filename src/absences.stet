@@ -1,5 +1,7 @@
-// The times that a player is away from their hours.
+// The times that a player is away during their hours: on a break, or reported missing.
 part of group
+
+// ## Breaks
 
 // It takes the time from `from` up to `until`, so a match may end as it begins or start as it ends.
 pub data Break { from: Moment, until: Moment }
@@ -25,6 +27,31 @@ pub fn Group.set_break(edit self, me: Name, given: Break, now: Moment) {
   }
 
   @breaks[me] = pause
+  @end_report(me)
 }
 
 pub fn Group.clear_break(edit self, name: Name) { @breaks.retain((other, _) => other != name) }
+
+// ## Missing players
+
+pub fn Group.report_missing(edit self, me: Name, name: Name) {
+  // It changes nobody's hours, wishes, permissions or minutes sat out.
+  claim identical(self, Group { ..old self, missing: @missing })
+  claim if succeeds { @missing.get(name) == ((old @missing).get(name) else me) }
+
+  if not @players.has(name) { fail error.not_found() }
+  if @playing.any((_, under_way) => under_way.party.players.has(name)) {
+    fail error.conflict("They're in a match.", code: "is_playing")
+  }
+
+  is_due = @hours.get(name) is some(hours)
+    and hours.from <= @as_of < hours.hard_stop
+    and not @has_break_during(name, @as_of, @as_of + 1m)
+  if not is_due {
+    fail error.conflict("They aren't due to be here now.", code: "not_due")
+  }
+
+  if not @missing.has(name) { @missing[name] = me }
+}
+
+fn Group.end_report(edit self, name: Name) { @missing.retain((other, _) => other != name) }

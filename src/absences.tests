@@ -1,6 +1,8 @@
 import json
 import server/scenarios { Reply, power_loss, start }
-import ./helpers { Five, at, break_json, five_friends, hours, party_json, set_clock, with_server }
+import ./helpers {
+  Five, at, break_json, five_friends, friend, hours, party_json, set_clock, with_server,
+}
 
 with scenarios
 
@@ -144,5 +146,128 @@ test "someone on a break isn't sitting out" {
     _ = ed.put("{tonight}/my-break", break_json("19:00", "20:00"))
     for ends in ["19:30", "20:00"] { five.finish_at(five.start_the_four(), ends) }
     expect ed.get(tonight).int_at("players.4.minutes_sat_out") == 0
+  })
+}
+
+// ## Missing players
+
+fn Five.report(self, reporter: Int, name: Str) -> Reply {
+  @clients[reporter].put("{@tonight}/missing/{name}", "")
+}
+
+fn Five.show(self) -> Reply { @clients[2].get(@tonight) }
+
+fn is_conflict(reply: Reply, code: Str) -> Bool {
+  reply.status() == 409 and reply.text_at("error") == code
+}
+
+test "a missing friend is booked for nothing and earns nothing, until his hard stop" {
+  with_server(() => {
+    five = five_friends("22:00", "quad")
+    set_clock("19:00")
+    expect five.report(0, "ed").status() == 204
+    shown = five.show()
+    expect shown.text_at("players.4.reported_missing_by") == "ann"
+    expect shown.int_at("plan.size") == 6
+    for i in 0..6 {
+      expect shown.json_at("plan.{i}.players") == json.encode(the_four)
+    }
+
+    expect five.report(1, "ed").status() == 204
+    power_loss()
+    start([])
+    expect five.show().body == shown.body
+
+    for ends in ["19:30", "20:00", "20:30", "21:00", "21:30", "22:00"] {
+      five.finish_at(five.start_the_four(), ends)
+    }
+
+    expect five.show().int_at("players.4.minutes_sat_out") == 0
+    expect not five.show().contains("reported_missing_by")
+  })
+}
+
+test "only someone who's due and isn't playing can be reported, and starting a match ends it" {
+  with_server(() => {
+    five = five_friends("22:00", "quad")
+    _ = friend(five.clients[0], five.group, "flo")
+    set_clock("18:59")
+    expect is_conflict(five.report(0, "ed"), "not_due")
+    expect five.report(0, "zed").status() == 404
+
+    set_clock("19:00")
+    expect is_conflict(five.report(0, "flo"), "not_due")
+    expect five.report(0, "ed").status() == 204
+    _ = five.clients[3].put("{five.tonight}/my-break", break_json("19:00", "20:00"))
+    set_clock("19:05")
+    with_ed = party_json("quad", ["ann", "bo", "cy", "ed"])
+    expect five.clients[1].post("{five.tonight}/matches", with_ed).status() == 201
+    expect not five.show().contains("reported_missing_by")
+    expect is_conflict(five.report(0, "ed"), "is_playing")
+
+    set_clock("19:10")
+    expect is_conflict(five.report(0, "di"), "not_due")
+    set_clock("20:00")
+    expect five.report(3, "di").status() == 204
+    set_clock("22:00")
+    expect is_conflict(five.report(0, "di"), "not_due")
+    expect is_conflict(five.report(0, "ed"), "is_playing")
+  })
+}
+
+test "a report ends with new hours, a break, or the leaving of either player, and nothing less" {
+  with_server(() => {
+    five = five_friends()
+    Five { group, tonight, clients } = five
+    (ann, bo, ed) = (clients[0], clients[1], clients[4])
+    set_clock("19:00")
+    _ = five.report(1, "ed")
+    _ = five.report(3, "ed")
+    _ = clients[3].delete("{group}/me")
+    _ = ed.delete("{tonight}/my-break")
+    expect ed.put("{tonight}/my-break", break_json("20:00", "23:00")).status() == 409
+    expect five.show().text_at("players.3.reported_missing_by") == "bo"
+    expect five.show().int_at("plan.size") == 0
+
+    (ended, matches) = match each(0..6) {
+      0 => (ed.put("{tonight}/my-hours", hours("19:00", "21:00")), 4)
+      1 => (ed.put("{tonight}/my-break", break_json("20:30", "21:00")), 3)
+      2 => (ed.delete("{tonight}/my-hours"), 0)
+      3 => (ed.delete("{group}/me"), 0)
+      4 => (bo.delete("{group}/me"), 0)
+      else => (ann.delete("{group}/players/bo"), 0)
+    }
+
+    expect ended.status() == 204 and five.show().int_at("plan.size") == matches
+    expect not five.show().contains("reported_missing_by")
+  })
+}
+
+test "being missing or on a break isn't permission for a campaign" {
+  with_server(() => {
+    five = five_friends("22:00", "quad")
+    Five { group, tonight, clients } = five
+    (ann, cy) = (clients[0], clients[2])
+    for client in clients[3..] { _ = client.delete("{tonight}/my-hours") }
+    quest = `{"party_sizes":[2,3],"minutes":60,"access":"free","campaigns_only":true}`
+    _ = ann.put("{group}/games/quest", quest)
+    saga = `{"game":"quest","minutes":60,"regulars":["ann","bo","cy"]}`
+    _ = ann.put("{group}/campaigns/saga", saga)
+    _ = ann.put("{tonight}/my-hours", hours("19:00", "22:00", [], ["saga"]))
+    set_clock("19:00")
+    _ = five.report(0, "cy")
+    expect five.show().int_at("plan.size") == 0
+    without_cy = `{"game":"quest","campaign":"saga","players":["ann","bo"]}`
+    expect is_conflict(ann.post("{tonight}/matches", without_cy), "regular_missing")
+
+    until = json.object().put("until", at("22:00")).finish()
+    _ = cy.put("{group}/campaigns/saga/my-permission", until)
+    expect start_times(five.show()) == [at("19:00")]
+    expect five.show().json_at("plan.0.players") == `["ann","bo"]`
+
+    _ = cy.put("{tonight}/my-break", break_json("19:00", "20:00"))
+    expect not five.show().contains("reported_missing_by")
+    expect start_times(five.show()) == [at("20:00")]
+    expect five.show().json_at("plan.0.players") == `["ann","bo","cy"]`
   })
 }

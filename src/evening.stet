@@ -35,12 +35,13 @@ pub fn catch_up(edit group: Group, time: Moment) {
   group.played.retain(past => past.ends + memory > now)
   group.hours.retain((_, hours) => hours.hard_stop + memory > now)
   group.breaks.retain((_, pause) => pause.until > now)
+  group.missing.retain((name, _) => group.hours.get(name) is some(hours) and hours.hard_stop > now)
 }
 
 // Time changes only the plan and what's been sat out, and ends or forgets what's past.
 pub spec fn has_only_aged(was: Group, now: Group) -> Bool {
-  Group { players, hours, breaks, as_of, playing, played, plan, .. } = now
-  identical(now, Group { ..was, players, hours, breaks, as_of, playing, played, plan })
+  Group { players, hours, breaks, missing, as_of, playing, played, plan, .. } = now
+  identical(now, Group { ..was, players, hours, breaks, missing, as_of, playing, played, plan })
     and has_same_accounts(was, now)
     and (every id, under_way in playing { was.playing.get(id) == under_way })
     and (every name, kept in hours { was.hours.get(name) == kept })
@@ -54,8 +55,8 @@ spec fn has_same_accounts(was: Group, now: Group) -> Bool {
     and every name, _ in now.players { was.players.has(name) }
 }
 
-// Counts the time since `as_of`. No match has started or been finished in it, and nobody's hours
-// or break have changed, so hours that are entered late earn nothing, and a break costs nothing.
+// Counts the time since `as_of`. No match has started or been finished in it, and nobody's hours,
+// break or report have changed, so entering one of those late changes no minute that has passed.
 fn count_sitting_out(edit group: Group, now: Moment) {
   claim identical(group, Group { ..old group, players: group.players })
   claim has_same_accounts(old group, group)
@@ -65,7 +66,7 @@ fn count_sitting_out(edit group: Group, now: Moment) {
   for name, edit player in group.players {
     plays_until = playing_until(group.playing, since, now, party => party.players.has(name))
     if plays_until > since { player.sat_out.play() }
-    if group.hours.get(name) is some(hours) {
+    if group.hours.get(name) is some(hours) and not group.missing.has(name) {
       (from, until) = (max(plays_until, hours.from), min(others_play_until, hours.hard_stop))
       sat = until - from - time_on_break(group.breaks.get(name), from, until)
       if sat > 0s { player.sat_out.sit(sat / 1m) }
@@ -108,6 +109,10 @@ pub fn start(edit group: Group, me: Name, id: Str, take party: Party) -> Booking
       }
   }
 
+  claim if succeeds {
+    every player in result.party.players { not group.missing.has(player) }
+  }
+
   // Nothing else keeps a player from starting their party's match.
   claim every wanted: Booking {
     if wanted.party == old party
@@ -134,6 +139,7 @@ pub fn start(edit group: Group, me: Name, id: Str, take party: Party) -> Booking
   }
 
   group.plan.retain(booked => booked != booking)
+  group.missing.retain((name, _) => not booking.party.players.has(name))
   group.playing[id] = booking
   booking
 }

@@ -129,6 +129,7 @@ spec fn could_book_instead(group: Group, booked: Booking, instead: Booking) -> B
   instead.party.campaign is none
     and instead.starts == booked.starts
     and is_allowed(group, instead)
+    and (every player in instead.party.players { not group.missing.has(player) })
     and group.games.get(instead.party.game)?.campaigns_only == false
     and every session in group.plan {
       session.party.campaign is none

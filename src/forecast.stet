@@ -30,7 +30,7 @@ pub fn overlaps_any(spans: [Span], starts: Int, ends: Int) -> Bool {
 }
 
 // When a player is online.
-pub data Presence { hours: Span, pause: Span? }
+pub data Presence { hours: Span, pause: Span?, is_missing: Bool }
 
 pub fn Presence.of(group: Group, name: Name) -> Presence {
   proved require group.hours.has(name)
@@ -41,11 +41,13 @@ pub fn Presence.of(group: Group, name: Name) -> Presence {
     hours: Span { starts: minute_of(group, hours.from), ends: minute_of(group, hours.hard_stop) },
     pause: group.breaks.get(name)
       .map(it => Span { starts: minute_of(group, it.from), ends: minute_of(group, it.until) }),
+    is_missing: group.missing.has(name),
   }
 }
 
 pub fn Presence.covers(self, starts: Int, ends: Int) -> Bool {
-  @hours.starts <= starts
+  not @is_missing
+    and @hours.starts <= starts
     and ends <= @hours.ends
     and not (@pause is some(pause) and pause.starts < ends and starts < pause.ends)
 }
@@ -193,6 +195,7 @@ pub spec fn is_during(group: Group, booking: Booking, starts: Int, ends: Int) ->
 // For all of this time.
 pub spec fn is_online(group: Group, name: Name, starts: Int, ends: Int) -> Bool {
   group.hours.get(name) is some(hours)
+    and not group.missing.has(name)
     and minute_of(group, hours.from) <= starts
     and ends <= minute_of(group, hours.hard_stop)
     and if group.breaks.get(name) is some(pause) {

@@ -40,6 +40,7 @@ pub data Group {
   campaigns: Map<Name, Campaign> = Map(),
   hours: Map<Name, Hours> = Map(),
   breaks: Map<Name, Break> = Map(),
+  missing: Map<Name, Name> = Map(),     // who reported each player who isn't here
   as_of: Moment = Moment.epoch(),       // the minute that the group was last brought up to
   playing: Map<Text, Booking> = Map(),  // the matches under way, by id
   played: List<Booking> = [],
@@ -143,8 +144,10 @@ pub fn Group.remove_player(edit self, name: Name) {
   claim match_rules.all_go_on(old self, self)
   claim @invitations.is_empty() and (@host == old @host or name == old @host)
 
-  // So a newcomer who takes the name gets no hours, break, copy, place or permission with it.
+  // So a newcomer who takes the name gets no hours, break, report, copy, place or permission with
+  // it.
   claim not @hours.has(name) and not @breaks.has(name)
+  claim every reported, reporter in @missing { reported != name and reporter != name }
   claim every _, game in @games { not game.owners.has(name) }
   claim every _, campaign in @campaigns { not campaign.mentions(name) }
 
@@ -154,6 +157,7 @@ pub fn Group.remove_player(edit self, name: Name) {
   @drop_from_campaigns(name)
   @drop_empty_campaigns()
   @clear_hours(name)
+  @missing.retain((_, reporter) => reporter != name)
   @drop_from_matches(name)
   if name == @host and not @players.is_empty() { @host = @players.key_at(0) }
 }

@@ -37,11 +37,13 @@ pub fn Group.set_hours(edit self, me: Name, take given: Hours, now: Moment) {
   error.check(hours.campaigns.all(name => @campaigns.has(name)), code: "unknown_campaign")
   error.check(has_no_repeats(hours.games) and has_no_repeats(hours.campaigns), code: "listed_twice")
   @hours[me] = hours
+  @end_report(me)
 }
 
 pub fn Group.clear_hours(edit self, name: Name) {
   @hours.retain((other, _) => other != name)
   @clear_break(name)
+  @end_report(name)
 }
 
 fn Group.drop_stale_wishes(edit self) {

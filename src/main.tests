@@ -103,6 +103,7 @@ fn set_up_customer(name: Str) -> Customer {
   started = "{matches}/{host.post(matches, session.finish()).text_at("id")}"
   _ = host.put("{started}/end", json.object().put("ends", at("10:30")).finish())
   _ = host.post("{started}/finish", "")
+  _ = player.put("{group}/tonight/missing/{name}", "")
   _ = player.post(matches, party_json(games[0], ["{name}-2"]))
   Customer {
     people: [host, player, leaver],
@@ -132,6 +133,7 @@ fn begin_an_evening(client: TestClient, group: Str, name: Str) -> Reply {
     client.put("{group}/campaigns/saga", campaign.finish()),
     client.put("{group}/tonight/my-hours", hours("09:00", "11:00", ["quest"], ["saga"])),
     client.put("{group}/tonight/my-break", break_json("10:30", "11:00")),
+    client.put("{group}/tonight/missing/{name}", ""),
   ]
 
   expect replies.all(reply => reply.status() == 204)

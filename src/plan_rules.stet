@@ -30,6 +30,7 @@ fn is_called_for(group: Group, booking: Booking) -> Bool {
   claim result == may_be_planned(group, booking)
 
   Booking { party, starts, .. } = booking
+  if party.players.any(name => group.missing.has(name)) { return false }
   campaign = party.campaign else return group.games.get(party.game)?.campaigns_only == false
   party.players.any(name => group.hours.get(name)?.campaigns.has(campaign) == true)
     and not group.played.any(
@@ -61,6 +62,7 @@ pub spec fn has_sound_plan(group: Group) -> Bool {
 
 spec fn may_be_planned(group: Group, booking: Booking) -> Bool {
   party = booking.party
+  if any player in party.players { group.missing.has(player) } { return false }
   match party.campaign {
     none => group.games.get(party.game) is some(game) and not game.campaigns_only
     some(campaign) => is_asked_for(group, campaign, party.players)

@@ -52,6 +52,14 @@ test "a game that's for campaigns only is planned for nothing else" {
   expect is_sound(group)
 }
 
+test "a missing player is planned for nothing" {
+  var group = with_saga([each(saga(["ann"], 60), chess(["ann"], 60))])
+  group.missing["bo"] = "ann"
+  expect is_sound(group)
+  group.missing["ann"] = "bo"
+  expect not is_sound(group)
+}
+
 test "a session is only planned if one of its own players asked for it" {
   expect is_sound(with_saga([saga(["ann"], 0)]))
   expect not is_sound(with_saga([saga(["bo"], 0)]))

@@ -27,6 +27,8 @@ data Pause { from: Int, until: Int }
 data Attendee { name: Name, from: Int, hard_stop: Int, pause: Pause? = none }
 
 fn Attendee.of(group: Group, name: Name, hours: Hours) -> Attendee {
+  // Nobody waits for a missing player, so they're planned for as if they had just left.
+  if group.missing.has(name) { return Attendee { name, from: 0, hard_stop: 0 } }
   Attendee {
     name,
     from: (hours.from - group.as_of) / 1m,

@@ -55,6 +55,7 @@ fn goes_as_booked(before: Group, after: Group) -> Bool {
     and before.campaigns == after.campaigns
     and before.hours == after.hours
     and before.breaks == after.breaks
+    and before.missing == after.missing
     and timeline(before) == timeline(after)
 }
 

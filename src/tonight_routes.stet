@@ -14,6 +14,7 @@ pub fn add_routes(edit router: http.Router<Text>) {
   router.write("DELETE /groups/:id/tonight/my-hours", clear_hours)
   router.write("PUT /groups/:id/tonight/my-break", set_break)
   router.write("DELETE /groups/:id/tonight/my-break", clear_break)
+  router.write("PUT /groups/:id/tonight/missing/:name", report_missing)
   router.write("POST /groups/:id/tonight/matches", start_match)
   router.write("PUT /groups/:id/tonight/matches/:match_id/end", set_end)
   router.write("POST /groups/:id/tonight/matches/:match_id/finish", finish_match)
@@ -63,6 +64,13 @@ fn set_break(caller: SignedIn<Text>, request: Request, id: Str, form: BreakForm)
 fn clear_break(caller: SignedIn<Text>, request: Request, id: Str) -> Response {
   change_group(caller, request, id, (group, me, _) => {
     group.clear_break(me)
+    http.empty(204)
+  })
+}
+
+fn report_missing(caller: SignedIn<Text>, request: Request, id: Str, name: Name) -> Response {
+  change_group(caller, request, id, (group, me, _) => {
+    group.report_missing(me, name)
     http.empty(204)
   })
 }

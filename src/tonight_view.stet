@@ -13,6 +13,7 @@ pub data PlayerView {
   nothing_else: Bool,
   minutes_waiting: Int,
   minutes_sat_out: Int,
+  reported_missing_by: Name?,
   pause: BreakView?,
 }
 
@@ -78,6 +79,7 @@ fn player_view(group: Group, name: Name, hours: Hours) -> PlayerView {
     nothing_else,
     minutes_waiting: sat_out.since_last_match,
     minutes_sat_out: sat_out.recently,
+    reported_missing_by: group.missing.get(name),
     pause: group.breaks.get(name)
       .map(it => BreakView { from: time.format(it.from), until: it.until }),
   }
