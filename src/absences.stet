@@ -1,5 +1,11 @@
-// The times that a player is away during their hours: on a break, or reported missing.
+// Where the evening differs from a player's hours: they take a break, are missing or come early.
 part of group
+
+// How long before their hours a player can say that they're here.
+const earliest_arrival = 60m
+
+// Nobody can report them missing for this long after they've said so.
+const report_gap = 15m
 
 // ## Breaks
 
@@ -39,7 +45,7 @@ pub fn Group.report_missing(edit self, me: Name, name: Name) {
   claim identical(self, Group { ..old self, missing: @missing })
   claim if succeeds { @missing.get(name) == ((old @missing).get(name) else me) }
 
-  if not @players.has(name) { fail error.not_found() }
+  player = @players.get(name) else fail error.not_found()
   if @playing.any((_, under_way) => under_way.party.players.has(name)) {
     fail error.conflict("They're in a match.", code: "is_playing")
   }
@@ -51,7 +57,30 @@ pub fn Group.report_missing(edit self, me: Name, name: Name) {
     fail error.conflict("They aren't due to be here now.", code: "not_due")
   }
 
+  if player.said_here is some(said) and @as_of < said + report_gap {
+    fail error.conflict("They've just said that they're here.", code: "said_here")
+  }
+
   if not @missing.has(name) { @missing[name] = me }
 }
 
 fn Group.end_report(edit self, name: Name) { @missing.retain((other, _) => other != name) }
+
+// ## Arriving
+
+pub fn Group.say_here(edit self, me: Name) {
+  // A report can always be undone, even if the clock has been set back since.
+  claim if (old @missing).has(me) { succeeds }
+  claim if succeeds { not @missing.has(me) }
+
+  now = @as_of
+  if edit @hours.get(me) is some(hours) and hours.from - earliest_arrival <= now < hours.hard_stop {
+    hours.from = min(hours.from, now)
+  } else if not @missing.has(me) {
+    fail error.conflict("Your hours aren't now or within the hour.", code: "not_due")
+  }
+
+  if @breaks.get(me) is some(pause) and pause.from <= now { @clear_break(me) }
+  @end_report(me)
+  @players[me].said_here = now
+}

@@ -1,5 +1,5 @@
 import json
-import server/scenarios { Reply, power_loss, start }
+import server/scenarios { Reply, move_clock, power_loss, start }
 import ./helpers {
   Five, at, break_json, five_friends, friend, hours, party_json, set_clock, with_server,
 }
@@ -122,6 +122,11 @@ test "no match is planned or started that overlaps a break, but one may run into
     _ = ann.put("{started}/end", json.object().put("ends", at("20:10")).finish())
     expect ann.get(tonight).json_at("playing.0.kept_late") == `["di"]`
     five.finish_at(started, "20:10")
+
+    set_clock("20:20")
+    expect five.say_here(3).status() == 204
+    expect not ann.get(tonight).contains("break")
+    expect start_times(ann.get(tonight)) == ["20:20", "20:50", "21:20"].map(it => at(it))
   })
 }
 
@@ -144,7 +149,11 @@ test "someone on a break isn't sitting out" {
     (tonight, ed) = (five.tonight, five.clients[4])
     set_clock("19:00")
     _ = ed.put("{tonight}/my-break", break_json("19:00", "20:00"))
-    for ends in ["19:30", "20:00"] { five.finish_at(five.start_the_four(), ends) }
+    first = five.start_the_four()
+    set_clock("19:10")
+    expect is_conflict(five.report(0, "ed"), "not_due")
+    five.finish_at(first, "19:30")
+    five.finish_at(five.start_the_four(), "20:00")
     expect ed.get(tonight).int_at("players.4.minutes_sat_out") == 0
   })
 }
@@ -269,5 +278,97 @@ test "being missing or on a break isn't permission for a campaign" {
     expect not five.show().contains("reported_missing_by")
     expect start_times(five.show()) == [at("20:00")]
     expect five.show().json_at("plan.0.players") == `["ann","bo","cy"]`
+  })
+}
+
+// ## Arriving
+
+fn Five.say_here(self, player: Int) -> Reply { @clients[player].post("{@tonight}/here", "") }
+
+test "a friend who turns up keeps what he had sat out, and can't be reported for 15 minutes" {
+  with_server(() => {
+    five = five_friends("22:00", "quad")
+    set_clock("19:00")
+    first = five.start_the_four()
+    set_clock("19:20")
+    expect five.report(0, "ed").status() == 204
+    expect five.show().int_at("players.4.minutes_sat_out") == 20
+    five.finish_at(first, "19:30")
+    second = five.start_the_four()
+
+    set_clock("19:40")
+    expect five.say_here(4).status() == 204
+    power_loss()
+    start([])
+    expect five.show().int_at("players.4.minutes_sat_out") == 20
+    set_clock("19:54")
+    expect is_conflict(five.report(0, "ed"), "said_here")
+    if each(true, false) {
+      set_clock("19:55")
+      expect five.report(0, "ed").status() == 204
+      return
+    }
+
+    five.finish_at(second, "20:00")
+    shown = five.show()
+    expect shown.int_at("players.4.minutes_sat_out") == 40
+    expect shown.text_at("plan.0.starts") == at("20:00")
+    expect shown.json_at("plan.0.players").contains(`"ed"`)
+  })
+}
+
+test "his word outlasts a change of hours, and leaves a later break alone" {
+  with_server(() => {
+    five = five_friends()
+    (tonight, ed) = (five.tonight, five.clients[4])
+    set_clock("19:10")
+    _ = five.say_here(4)
+    _ = ed.delete("{tonight}/my-hours")
+    expect is_conflict(five.report(0, "ed"), "not_due")
+    _ = ed.put("{tonight}/my-hours", hours("19:00", "21:00"))
+    expect is_conflict(five.report(4, "ed"), "said_here")
+
+    _ = ed.put("{tonight}/my-break", break_json("19:11", "19:30"))
+    expect five.say_here(4).status() == 204
+    expect five.show().contains("break") and five.show().text_at("players.4.from") == at("19:00")
+    set_clock("19:11")
+    expect five.say_here(4).status() == 204 and not five.show().contains("break")
+  })
+}
+
+test "friends who come early can start at once" {
+  with_server(() => {
+    five = five_friends("22:00", "quad")
+    _ = five.clients[0].put("{five.tonight}/my-hours", hours("19:00", "22:00", ["quad"]))
+    set_clock("17:59")
+    expect is_conflict(five.say_here(0), "not_due")
+    set_clock("18:58")
+    move_clock(20s)
+    for player in 0..4 { expect five.say_here(player).status() == 204 }
+    shown = five.show()
+    for player in 0..4 {
+      expect shown.text_at("players.{player}.from") == at("18:58")
+      expect shown.text_at("players.{player}.hard_stop") == at("22:00")
+    }
+
+    expect shown.json_at("players.0.games") == `["quad"]`
+    expect shown.text_at("players.4.from") == at("19:00")
+    expect shown.text_at("plan.0.starts") == at("18:58")
+    expect five.clients[0].post("{five.tonight}/matches", party_json("quad", the_four)).status()
+      == 201
+  })
+}
+
+test "a player can say that they're here from an hour before their hours until their hard stop" {
+  with_server(() => {
+    five = five_friends()
+    _ = five.clients[0].delete("{five.tonight}/my-hours")
+    set_clock("18:00")
+    expect is_conflict(five.say_here(0), "not_due")
+    expect five.say_here(1).status() == 204
+    set_clock("20:59")
+    expect five.say_here(2).status() == 204
+    set_clock("21:00")
+    expect is_conflict(five.say_here(3), "not_due")
   })
 }

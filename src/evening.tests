@@ -83,6 +83,14 @@ test "a break isn't sitting out, and takes back no minute that was already count
   expect sat_out(group, "bo") == (15, 15) and sat_out(group, "cy") == (25, 25)
 }
 
+test "a report can be undone even if the clock is set back to long before the player's hours" {
+  var group = friends()
+  group.report_missing("ann", "bo")
+  catch_up(edit group, minute(-61))
+  group.say_here("bo")
+  expect group.missing.is_empty() and group.hours["bo"].from == minute(0)
+}
+
 test "only what was sat out before Thursday began is halved" {
   var group = group_of(["ann", "bo"], thursday - 20, thursday + 60)
   add_game(edit group, "chess", [1], 30)

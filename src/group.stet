@@ -29,7 +29,11 @@ pub fn has_no_repeats(names: [Name]) -> Bool {
   }
 }
 
-pub data Player { account: Text, sat_out: SatOut = SatOut {} }
+pub data Player {
+  account: Text,
+  sat_out: SatOut = SatOut {},
+  said_here: Moment? = none,  // the minute in which they last said that they're here
+}
 
 pub data Group {
   title: Title,

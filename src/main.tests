@@ -47,6 +47,21 @@ test "when several start matches with the same players at once, only one begins"
   })
 }
 
+test "whatever order reports and a word from their player come in, his word stands" with scenarios {
+  with_server(() => {
+    Five { tonight, clients, .. } = five_friends()
+    set_clock("19:00")
+    statuses = simulate(only: [], () => tasks.map_index(3, i => {
+      if i < 2 { return clients[i].put("{tonight}/missing/ed", "").status() }
+      clients[4].post("{tonight}/here", "").status()
+    }))
+
+    expect statuses[2] == 204 and statuses.all(status => status is 204 | 409)
+    shown = clients[0].get(tonight)
+    expect not shown.contains("reported_missing_by") and shown.json_at("plan").contains(`"ed"`)
+  })
+}
+
 test "whatever fails, a hard stop that was acknowledged is kept, and planned for" with scenarios {
   set_time_limit(120s)
   with_server(() => {
@@ -104,6 +119,7 @@ fn set_up_customer(name: Str) -> Customer {
   _ = host.put("{started}/end", json.object().put("ends", at("10:30")).finish())
   _ = host.post("{started}/finish", "")
   _ = player.put("{group}/tonight/missing/{name}", "")
+  _ = player.post("{group}/tonight/here", "")
   _ = player.post(matches, party_json(games[0], ["{name}-2"]))
   Customer {
     people: [host, player, leaver],

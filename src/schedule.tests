@@ -1,5 +1,5 @@
 import ./group { Name }
-import ./samples { add_game, add_player, group_of, minute, party }
+import ./samples { add_break, add_game, add_player, group_of, minute, party }
 
 fn five_at_a_heist() -> Group {
   var group = group_of(["ann", "bo", "cy", "di", "ed"], 0, 90)
@@ -42,6 +42,23 @@ test "a plan stands while the evening goes as booked" {
   }
 
   expect group.played == booked and group.plan.is_empty()
+}
+
+test "a plan stands when a break is over, or someone who was expected says that they're here" {
+  var group = five_at_a_heist()
+  add_break(edit group, "ed", 0, 10)
+  for i, left_out in ["ed", "bo", "cy"] {
+    group.plan[i].party.players = group.players.keys().filter(name => name != left_out)
+  }
+
+  booked = copy group.plan
+  expect booked != planner.propose(group)
+  start_next(edit group, 0)
+  refresh(edit group, minute(10))
+  before = copy group
+  group.say_here("ed")
+  revise(edit group, before)
+  expect group.breaks.is_empty() and group.plan == booked[1..]
 }
 
 test "a plan stands when an old match, or hours that are long past, are forgotten" {

@@ -15,6 +15,7 @@ pub fn add_routes(edit router: http.Router<Text>) {
   router.write("PUT /groups/:id/tonight/my-break", set_break)
   router.write("DELETE /groups/:id/tonight/my-break", clear_break)
   router.write("PUT /groups/:id/tonight/missing/:name", report_missing)
+  router.write("POST /groups/:id/tonight/here", say_here)
   router.write("POST /groups/:id/tonight/matches", start_match)
   router.write("PUT /groups/:id/tonight/matches/:match_id/end", set_end)
   router.write("POST /groups/:id/tonight/matches/:match_id/finish", finish_match)
@@ -71,6 +72,13 @@ fn clear_break(caller: SignedIn<Text>, request: Request, id: Str) -> Response {
 fn report_missing(caller: SignedIn<Text>, request: Request, id: Str, name: Name) -> Response {
   change_group(caller, request, id, (group, me, _) => {
     group.report_missing(me, name)
+    http.empty(204)
+  })
+}
+
+fn say_here(caller: SignedIn<Text>, request: Request, id: Str) -> Response {
+  change_group(caller, request, id, (group, me, _) => {
+    group.say_here(me)
     http.empty(204)
   })
 }
