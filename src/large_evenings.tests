@@ -5,7 +5,8 @@ import ./booking_rules { compete, refusal }
 import ./evening
 import ./fairness
 import ./group {
-  Access, Booking, Group, Hours, Name, Party, PartySize, max_campaigns, max_games, max_players,
+  Access, Booking, Break, Group, Hours, Name, Party, PartySize, max_campaigns, max_games,
+  max_players,
 }
 import ./plan_rules
 import ./planner
@@ -21,6 +22,7 @@ data Style {
   smallest_party: Int,
   owned: Int,  // the percentage of games that a player owns
   picky: Int,  // the percentage of players who want nothing else
+  away: Int,   // the percentage of players who come or go at each step
 }
 
 fn one_of(edit rng: random.Rng, all: [Int]) -> Int { all[rng.below(all.size)] }
@@ -31,7 +33,7 @@ fn some_of(edit rng: random.Rng, all: [Name], percent: Int) -> List<Name> {
   chosen
 }
 
-fn random_style(edit rng: random.Rng, players: Int) -> Style {
+fn random_style(edit rng: random.Rng, players: Int, away: Int) -> Style {
   Style {
     begins: if rng.below(2) == 0 { 0 } else { thursday - rng.below(120) },
     longest_stay: one_of(edit rng, [90, 240, 1320]),
@@ -39,6 +41,7 @@ fn random_style(edit rng: random.Rng, players: Int) -> Style {
     smallest_party: one_of(edit rng, [1, 2, 4, players / 2 + 1]),
     owned: one_of(edit rng, [10, 50, 90]),
     picky: one_of(edit rng, [0, 20, 100]),
+    away,
   }
 }
 
@@ -98,7 +101,8 @@ fn random_group(
 
 // ## Gaps
 
-// When each player's next match starts, or else their hard stop, if they're free at this time.
+// When each player's next match or break starts, or else their hard stop, if they're free at this
+// time.
 fn idle_players(group: Group, matches: [Booking], time: Moment) -> List<(Name, Moment)> {
   group.hours.filter_map((name, hours) => {
     next = matches.filter_map(it => {
@@ -106,8 +110,12 @@ fn idle_players(group: Group, matches: [Booking], time: Moment) -> List<(Name, M
       it.starts
     })
 
-    until = min(next.min() else hours.hard_stop, hours.hard_stop)
-    if time < hours.from or until <= time { return none }
+    var until = min(next.min() else hours.hard_stop, hours.hard_stop)
+    if group.breaks.get(name) is some(pause) and time < pause.until {
+      until = min(until, pause.from)
+    }
+
+    if group.missing.has(name) or time < hours.from or until <= time { return none }
     (name, until)
   })
 }
@@ -120,7 +128,10 @@ fn leaves_no_gap(group: Group) -> Bool {
     ends: it.expected_end(group.as_of),
   }) + group.plan
 
-  times = [group.as_of] + matches.map(it => it.ends) + group.hours.map((_, hours) => hours.from)
+  times = [group.as_of]
+    + matches.map(it => it.ends)
+    + group.hours.map((_, hours) => hours.from)
+    + group.breaks.map((_, pause) => pause.until)
   for starts in Set.of(times.filter(time => time >= group.as_of)) {
     idle = idle_players(group, matches, starts)
     for title, game in group.games {
@@ -172,19 +183,40 @@ fn act(edit rng: random.Rng, edit group: Group, style: Style) {
   }
 }
 
+// Any of this may be refused.
+fn come_and_go(edit rng: random.Rng, edit group: Group, style: Style) {
+  for name in some_of(edit rng, group.players.keys(), style.away) {
+    from = group.as_of + 1m * (rng.below(style.longest_stay / 2) - 5)
+    pause = Break { from, until: from + 1m * rng.below(60) }
+    match rng.below(5) {
+      0 => group.report_missing(copy group.host, name) catch _ {}
+      1 => group.say_here(name) catch _ {}
+      else => group.set_break(name, pause, group.as_of) catch _ {}
+    }
+  }
+}
+
 fn expect_good_plan(group: Group) {
   expect plan_rules.is_sound(group) and fairness.is_fair(group)
   expect group.plan.size >= planner.max_bookings or leaves_no_gap(group)
 }
 
-fn play_out(edit rng: random.Rng, players: Int, games: Int, campaigns: Int, steps: Int) {
-  style = random_style(edit rng, players)
+fn play_out(
+  edit rng: random.Rng,
+  players: Int,
+  games: Int,
+  campaigns: Int,
+  steps: Int,
+  away: Int = 0,
+) {
+  style = random_style(edit rng, players, away)
   var group = random_group(edit rng, style, players, games, campaigns)
   group.plan = planner.propose(group)
   expect_good_plan(group)
   for _ in 0..steps {
     before = copy group
     act(edit rng, edit group, style)
+    come_and_go(edit rng, edit group, style)
     schedule.revise(edit group, before)
     expect_good_plan(group)
     next_end = group.playing.values().map(it => it.ends).min() else group.as_of + 10m
@@ -207,4 +239,16 @@ test "so are the plans of a group of any size" (seed: u32) {
   var rng = random.new(seed)
   (players, games, campaigns) = (2 + rng.below(max_players - 1), 1 + rng.below(12), rng.below(5))
   play_out(edit rng, players, games, campaigns, 5)
+}
+
+test "so are the plans of a group whose players take breaks, go missing and come early" (
+  seed: u32,
+) {
+  set_time_limit(120s)
+  var rng = random.new(seed)
+  (players, games, campaigns) = (2 + rng.below(max_players - 1), 1 + rng.below(12), rng.below(5))
+  play_out(edit rng, players, games, campaigns, 5, away: 50)
+  if rng.below(4) == 0 {
+    play_out(edit rng, max_players, max_games, max_campaigns, 1, away: 100)
+  }
 }

@@ -2,7 +2,7 @@
 // play, I don't spend the evening watching. This looks at no party and no seat, only at the wait.
 import random
 import ./evening
-import ./group { Booking, Group, Name, PartySize, max_games, max_players }
+import ./group { Booking, Break, Group, Name, PartySize, max_games, max_players }
 import ./planner
 import ./samples { add_game, group_of, minute }
 import ./schedule
@@ -52,6 +52,22 @@ test "no plan has a friend wait for three matches' time, if a game could seat th
     group = random_group(edit rng, players, games)
     expect longest_wait(planner.propose(group)) < 3 * longest_game
   }
+}
+
+test "parties merge in the same way for friends who are back from a break as for late ones" (
+  seed: u32,
+) {
+  set_time_limit(120s)
+  var rng = random.new(seed)
+  var late = random_group(edit rng, 5 + rng.below(8), 2)
+  for _, edit hours in late.hours { hours.from += 1m * (1 + rng.below(2) * rng.below(120)) }
+  var on_break = copy late
+  for name, hours in late.hours {
+    on_break.hours[name].from = minute(0)
+    on_break.breaks[name] = Break { from: minute(0), until: hours.from }
+  }
+
+  expect planner.propose(on_break) == planner.propose(late)
 }
 
 // Each match ends a minute early, so the rest is replanned, and a turn could be put off each time.

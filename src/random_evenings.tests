@@ -4,10 +4,10 @@ import random
 import ./booking_rules { refusal }
 import ./evening
 import ./fairness
-import ./group { Access, Booking, Group, Name, Party }
+import ./group { Access, Booking, Break, Group, Name, Party }
 import ./plan_rules
 import ./planner
-import ./samples { add_campaign, add_game, add_player, group_of, minute, thursday }
+import ./samples { add_break, add_campaign, add_game, add_player, group_of, minute, thursday }
 import ./schedule
 import ./sitting_out { SatOut }
 
@@ -99,11 +99,26 @@ fn after_last_night(edit rng: random.Rng, take group: Group) -> Group {
   group
 }
 
+// Some have a break, which needn't be within their hours any more, and some are missing.
+fn with_absences(edit rng: random.Rng, take group: Group) -> Group {
+  for name in some_of(edit rng, names, 50) {
+    from = 5 * rng.below(20) - 10
+    add_break(edit group, name, from, max(from, 0) + 5 + 5 * rng.below(8))
+  }
+
+  for name in some_of(edit rng, names, 15) { group.missing[name] = "ann" }
+  group
+}
+
 // Moves the evening so that it begins at this time, and plans it.
 fn planned_from(take group: Group, begins: Moment) -> Group {
   delay = begins - minute(0)
   for _, edit hours in group.hours {
     (hours.from, hours.hard_stop) = (hours.from + delay, hours.hard_stop + delay)
+  }
+
+  for _, edit pause in group.breaks {
+    (pause.from, pause.until) = (pause.from + delay, pause.until + delay)
   }
 
   for _, edit campaign in group.campaigns {
@@ -126,15 +141,26 @@ fn is_busy(matches: [Booking], name: Name, time: Moment) -> Bool {
   matches.any(it => it.starts <= time < it.ends and it.party.players.has(name))
 }
 
+fn is_online(group: Group, name: Name, time: Moment) -> Bool {
+  is_on_break = group.breaks.get(name) is some(pause) and pause.from <= time < pause.until
+  group.hours[name].from <= time < group.hours[name].hard_stop
+    and not is_on_break
+    and not group.missing.has(name)
+}
+
+// A match with a missing player may be started, but not booked.
+fn is_possible(group: Group, booking: Booking) -> Bool {
+  refusal(group, booking) is none and not booking.party.players.any(name => group.missing.has(name))
+}
+
 // How long they'll have sat out by this time, since their last match and in all.
 fn sat_out_by(group: Group, matches: [Booking], name: Name, time: Moment) -> (Int, Int) {
   var streak = Int(group.players[name].sat_out.since_last_match)
   var total = Int(group.players[name].sat_out.recently), now = group.as_of
   while now < time {
-    is_online = group.hours[name].from <= now < group.hours[name].hard_stop
     if is_busy(matches, name, now) {
       streak = 0
-    } else if is_online and matches.any(it => it.starts <= now < it.ends) {
+    } else if is_online(group, name, now) and matches.any(it => it.starts <= now < it.ends) {
       (streak, total) = (streak + 1, total + 1)
     }
 
@@ -159,7 +185,7 @@ fn has_fair_seats(group: Group) -> Bool {
       for seat, holder in booking.party.players {
         var instead = copy booking
         instead.party.players[seat] = name
-        if refusal(group, instead) is not none { continue }
+        if not is_possible(group, instead) { continue }
         right = sat_out_by(group, matches, name, booking.starts)
         if right > sat_out_by(group, matches, holder, booking.starts) { return false }
       }
@@ -192,7 +218,7 @@ fn splits(players: [Name]) -> List<(List<Name>, List<Name>)> {
 fn could_book(group: Group, game: Name, players: List<Name>, starts: Moment) -> Bool {
   ends = starts + 1m * group.games[game].minutes
   not group.games[game].campaigns_only
-    and refusal(group, Booking { party: Party { game, players }, starts, ends }) is none
+    and is_possible(group, Booking { party: Party { game, players }, starts, ends })
     and not group.plan.any(it => {
       it.party.campaign is not none and players.any(name => plays_during(it, name, starts, ends))
     })
@@ -228,9 +254,13 @@ fn loses_no_turn(group: Group) -> Bool {
   true
 }
 
-// When anyone arrives or finishes a match. A match that fits anywhere fits at one of these.
+// When anyone arrives, ends a break or finishes a match. A match that fits anywhere fits at one of
+// these.
 fn openings(group: Group, matches: [Booking]) -> List<Moment> {
-  times = [group.as_of] + matches.map(it => it.ends) + group.hours.map((_, hours) => hours.from)
+  times = [group.as_of]
+    + matches.map(it => it.ends)
+    + group.hours.map((_, hours) => hours.from)
+    + group.breaks.map((_, pause) => pause.until)
   Set.of(times).keys().filter(time => time >= group.as_of)
 }
 
@@ -269,7 +299,7 @@ fn misses_no_session(group: Group) -> Bool {
 
         if not players.any(player => group.hours[player].campaigns.has(name)) { continue }
         party = Party { game: campaign.game, campaign: name, players }
-        if refusal(group, Booking { party, starts, ends }) is none { return false }
+        if is_possible(group, Booking { party, starts, ends }) { return false }
       }
     }
   }
@@ -298,6 +328,21 @@ fn act(edit rng: random.Rng, edit group: Group, id: Text) {
   }
 }
 
+// Someone is reported, turns up, or changes their break. Any of that may be refused.
+fn come_or_go(edit rng: random.Rng, edit group: Group) {
+  name = names[rng.below(names.size)]
+  from = group.as_of + 1m * (rng.below(40) - 10)
+  pause = Break { from, until: from + 1m * rng.below(40) }
+  was_missing = group.missing.has(name)
+  match rng.below(8) {
+    0 | 1 => group.report_missing("ann", name) catch _ {}
+    2 | 3 => group.say_here(name) catch _ { expect not was_missing }
+    4 | 5 => group.set_break(name, pause, group.as_of) catch _ {}
+    6 => group.clear_break(name)
+    else => {}
+  }
+}
+
 // Until there's word of its end, a match goes on for up to three hours more than it should.
 fn pass_time(edit group: Group, time: Moment) {
   matches = group.playing.map((_, it) => Booking { ..it, ends: it.ends + 3h })
@@ -309,7 +354,7 @@ fn pass_time(edit group: Group, time: Moment) {
   }
 }
 
-fn play_out(edit rng: random.Rng, take group: Group, steps: Int) {
+fn play_out(edit rng: random.Rng, take group: Group, steps: Int, has_absences: Bool = false) {
   var now = 0
   group.as_of = minute(now)
   for step in 0..steps {
@@ -317,6 +362,7 @@ fn play_out(edit rng: random.Rng, take group: Group, steps: Int) {
     pass_time(edit group, minute(now))
     before = if step == 0 { Group { ..group, hours: Map() } } else { copy group }
     act(edit rng, edit group, "{step}")
+    if has_absences { come_or_go(edit rng, edit group) }
     schedule.revise(edit group, before)
     expect has_fair_seats(group)
     expect loses_no_turn(group)
@@ -335,6 +381,14 @@ test "every plan of an evening is sound and fair, and books a match if one is po
   var rng = random.new(seed)
   group = random_group(edit rng)
   play_out(edit rng, group, 40)
+}
+
+test "so is every plan of an evening with breaks, missing friends and early ones" (seed: u32) {
+  set_time_limit(120s)
+  var rng = random.new(seed)
+  for group in [random_group(edit rng), group_with_a_favorite(edit rng)] {
+    play_out(edit rng, with_absences(edit rng, group), 30, has_absences: true)
+  }
 }
 
 test "last night's sessions only keep a campaign out of the plan for 12 hours" (seed: u32) {
@@ -376,8 +430,15 @@ test "a saved plan is only kept if it's fair, however it came about" (seed: u32)
 test "the check of fairness agrees with the model, on fair plans and unfair ones" (seed: u32) {
   set_time_limit(120s)
   var rng = random.new(seed), fair = 0, unfair = 0
+  has_absences = each(false, true)
   while min(fair, unfair) < 5 {
-    drawn = if rng.below(2) == 0 { random_group(edit rng) } else { group_with_a_favorite(edit rng) }
+    var drawn = if rng.below(2) == 0 {
+      random_group(edit rng)
+    } else {
+      group_with_a_favorite(edit rng)
+    }
+
+    if has_absences { drawn = with_absences(edit rng, drawn) }
     var group =
       planned_from(drawn, minute(if rng.below(2) == 0 { 0 } else { thursday - 1 - rng.below(90) }))
     group.plan.retain(_ => rng.below(6) > 0)
@@ -410,6 +471,7 @@ test "an evening that goes as booked keeps its plan and is fair, even into Thurs
   begins = minute(each(0, thursday - 1 - rng.below(90)))
   var drawn = group_with_a_favorite(edit rng)
   if each(false, true) { drawn = with_history(edit rng, drawn, begins) }
+  if each(false, true) { drawn = with_absences(edit rng, drawn) }
   first = planned_from(drawn, begins)
   expect has_fair_seats(first)
   expect loses_no_turn(first)
