@@ -73,6 +73,11 @@ pub fn Group.say_here(edit self, me: Name) {
   claim if (old @missing).has(me) { succeeds }
   claim if succeeds { not @missing.has(me) }
 
+  // Their hard stop and wishes stay, and their hours can only come to begin with this minute.
+  claim if (old @hours).get(me) is some(earlier) {
+    @hours.get(me) == earlier or @hours.get(me) == Hours { ..earlier, from: @as_of }
+  }
+
   now = @as_of
   if edit @hours.get(me) is some(hours) and hours.from - earliest_arrival <= now < hours.hard_stop {
     hours.from = min(hours.from, now)

@@ -103,7 +103,9 @@ pub fn State.remove_member(edit self, edit tx: Tx, _member_id: Str) -> Bool {
   // State.rules asks this too. Stating it here keeps that proof short.
   claim every id: Text {
     if (old @groups).row(id) is some(was) and @groups.row(id) is some(now) {
-      identical(was, now) or respects_hours(was, now, old tx.user_id, old tx.now)
+      identical(was, now)
+        or (respects_hours(was, now, old tx.user_id, old tx.now)
+          and respects_breaks(was, now, old tx.user_id, old tx.now))
     }
   }
 

@@ -15,6 +15,7 @@ const longest_extension = 12h
 // Brings all but the plan up to the present minute.
 pub fn catch_up(edit group: Group, time: Moment) {
   claim has_only_aged(old group, group) and group.as_of == time.round_down(1m)
+  claim earns_nothing_while_away(old group, group, time.round_down(1m))
 
   now = time.round_down(1m)
 
@@ -55,11 +56,25 @@ spec fn has_same_accounts(was: Group, now: Group) -> Bool {
     and every name, _ in now.players { was.players.has(name) }
 }
 
+// Whoever is missing, or on a break from `as_of` until this time, has sat out no more than they
+// had.
+spec fn earns_nothing_while_away(was: Group, now: Group, time: Moment) -> Bool {
+  every name, player in was.players {
+    is_on_break =
+      was.breaks.get(name) is some(pause) and pause.from <= was.as_of and time <= pause.until
+    if was.missing.has(name) or is_on_break {
+      now.players.get(name) is some(later)
+        and later.sat_out.since_last_match <= player.sat_out.since_last_match
+        and later.sat_out.recently <= player.sat_out.recently
+    }
+  }
+}
+
 // Counts the time since `as_of`. No match has started or been finished in it, and nobody's hours,
 // break or report have changed, so entering one of those late changes no minute that has passed.
 fn count_sitting_out(edit group: Group, now: Moment) {
   claim identical(group, Group { ..old group, players: group.players })
-  claim has_same_accounts(old group, group)
+  claim has_same_accounts(old group, group) and earns_nothing_while_away(old group, group, now)
 
   since = group.as_of
   others_play_until = playing_until(group.playing, since, now, _ => true)
@@ -87,6 +102,8 @@ fn playing_until(
   now: Moment,
   counts: fn(Party) -> Bool,
 ) -> Moment {
+  claim since <= result <= max(since, now)
+
   var until = since
   for _, under_way in playing {
     if counts(under_way.party) {

@@ -43,6 +43,10 @@ pub fn Group.remove_game(edit self, name: Name) {
 }
 
 pub fn Group.set_owned(edit self, me: Name, name: Name, is_owned: Bool) {
+  claim if @players.get(me) is some(player) {
+    player_rules.respects_owners(old self, self, player.account)
+  }
+
   edit game = @games.get(name) else fail error.not_found()
   if is_owned { game.owners.push_unique(me) } else { game.owners.retain(owner => owner != me) }
 }

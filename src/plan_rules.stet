@@ -107,6 +107,13 @@ pub proof fn nobody_is_kept_up(group: Group, i: Size, player: Name, time: Moment
   claim group.hours.get(player) is some(hours) and hours.from <= time < hours.hard_stop
 }
 
+pub proof fn nobody_is_expected_while_away(group: Group, i: Size, player: Name, time: Moment) {
+  require has_sound_plan(group), i < group.plan.size, is_in(group.plan[i], player, time)
+
+  claim not group.missing.has(player)
+  claim if group.breaks.get(player) is some(pause) { not (pause.from <= time < pause.until) }
+}
+
 pub proof fn nobody_is_in_two_places(group: Group, i: Size, j: Size, player: Name, time: Moment) {
   require has_sound_plan(group), i < group.plan.size, j < group.plan.size
   require is_in(group.plan[i], player, time), is_in(group.plan[j], player, time)

@@ -96,6 +96,11 @@ pub spec fn has_same_hours(was: Group, now: Group) -> Bool {
     }
 }
 
+pub spec fn has_same_breaks(was: Group, now: Group) -> Bool {
+  (every name, _ in was.breaks { now.breaks.has(name) or not now.players.has(name) })
+    and every name, pause in now.breaks { was.breaks.get(name) == pause }
+}
+
 // A change begins by bringing the group up to the present, and these rules allow that.
 pub proof fn upkeep_takes_nothing(was: Group, aged: Group, now: Group, account: Str, time: Moment) {
   require has_only_aged(was, aged)
@@ -105,7 +110,8 @@ pub proof fn upkeep_takes_nothing(was: Group, aged: Group, now: Group, account: 
     respects_hours(was, now, account, time)
   }
 
-  claim if aged.as_of <= time and respects_breaks(aged, now, account, time) {
+  claim if aged.as_of <= time
+      and (has_same_breaks(aged, now) or respects_breaks(aged, now, account, time)) {
     respects_breaks(was, now, account, time)
   }
 

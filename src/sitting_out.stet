@@ -25,6 +25,8 @@ pub fn SatOut.play(edit self) { @since_last_match = 0 }
 
 // Both counts halve as each week begins, which for this is on Thursday at 00:00 UTC.
 pub fn SatOut.fade(edit self, from: Moment, to: Moment) {
+  claim @since_last_match <= old @since_last_match and @recently <= old @recently
+
   var weeks = week_of(to) - week_of(from)
   while weeks > 0 and @recently > 0 {
     @halve()

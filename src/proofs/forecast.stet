@@ -41,6 +41,11 @@ proof fn a_stretch_is_spent_in_one_way(group: Group, name: Name, starts: Int, en
         is_eventful(group, minute_of(group, hours.from))
           and is_eventful(group, minute_of(group, hours.hard_stop))
       }
+
+      prove if group.breaks.get(name) is some(pause) {
+        is_eventful(group, minute_of(group, pause.from))
+          and is_eventful(group, minute_of(group, pause.until))
+      }
     }
   }
 }
