@@ -1,6 +1,6 @@
 # Tonight's Games With Friends
 
-An HTTP service that arranges friends' staggered free evenings into game sessions. Players enter their hours, the games they own and what they feel like playing. The service books a sequence of parties, splits and merges them as people come and go, and favors whoever sat out recently, by changing the game if need be. When a match overruns, it replans the rest of the evening.
+An HTTP service that arranges friends' staggered free evenings into game sessions. Players enter their hours, the games they own and what they feel like playing. The service books a sequence of parties, splits and merges them as people come and go, and favors whoever sat out recently, by changing the game if need be. When a match overruns, or someone is missing, early or on a break, it replans the rest of the evening.
 
 ## Running it
 
@@ -47,7 +47,10 @@ These are under `/groups/:id`, which is 404 to outsiders. A name has up to 32 of
 | `PUT`, `DELETE /campaigns/:campaign/my-permission` | `until` | Lets it go on without you, or takes that back |
 | `DELETE /campaigns/:campaign/me` | | Gives up your place as a regular |
 | `PUT`, `DELETE /tonight/my-hours` | `from`, `hard_stop`, and optionally `games` (favorite first), `campaigns` and `nothing_else` | Sets or withdraws your hours and wishes |
-| `GET /tonight` | | Shows what's `playing`, the `plan`, what was `played`, and the `players` with their minutes sat out |
+| `PUT`, `DELETE /tonight/my-break` | `from`, `until` | Sets or removes your one break |
+| `PUT /tonight/missing/:name` | | Reports that someone isn't here |
+| `POST /tonight/here` | | Ends a report about you or a break that has begun, or begins your hours up to 60 minutes early |
+| `GET /tonight` | | Shows what's `playing`, the `plan`, what was `played`, and the `players` with their minutes sat out, and any `break` or `reported_missing_by` |
 | `POST /tonight/matches` | `game`, `players`, and for a session `campaign` | Starts a match now, and returns its `id` |
 | `PUT /tonight/matches/:id/end` | `ends` | Reports an overrun |
 | `POST /tonight/matches/:id/finish` | | Ends the match now |
@@ -65,16 +68,18 @@ The planner only proposes, and separate checks decide. They're proved to accept 
 - each campaign session has only its regulars, and all of them but those whose permission covers it
 - a campaign has at most one session, which is at least 12 hours after the end of any that's played or under way, and one of that session's players asked for it
 - each match has its usual length, lies within its players' hours, and isn't something that they ruled out, or an ordinary match of a game that's for campaigns only
-- nothing is booked in the past, and no player or campaign is in two matches at once, counting those under way
+- no match has a player who's missing, or overlaps a player's break
+- nothing is booked in the past, and no player or campaign is in two of the group's matches at once, counting those under way
 - nobody is left out of an ordinary match who could take the seat of someone who will have sat out less by then
 - nobody is idle for the whole of an ordinary match who will have sat out longer than one of its players, if any game could seat them in that player's place, or with the whole party as one party or two
 
-It's proved that no route saves a plan that fails them, and that a plan passes them once it's been brought up to the present. That holds because they're run on each proposal: if one failed, so would the request, and nothing would be saved. The last two start from the saved time sat out, and foresee the rest as if the evening goes as booked.
+It's proved that no route saves a plan that fails them, and that a plan passes them once it's been brought up to the present. That holds because they're run on each proposal: if one failed, so would the request, and nothing would be saved. The last two start from the saved time sat out, and foresee the rest as if the evening goes as booked, with a player offline while they're missing or on a break.
 
 ### Proved of every route, and checked again on every change
 
-- A match only starts with an allowed party that has access, with its campaign's regulars or their permission, within its players' hours and wishes, and with no player or campaign that's in another match under way. After that it never gains a player. So if nobody is in two matches under way, no change or overrun puts them in two.
+- A match only starts with an allowed party that has access, with its campaign's regulars or their permission, within its players' hours and wishes, clear of their breaks, and with no player or campaign that's in another of the group's matches under way. After that it never gains a player. So if nobody is in two of its matches under way, no change or overrun puts them in two.
 - Only you change your hours and wishes, or say what you own. The exceptions are that they go when you're removed, a wish or a copy goes with its game or campaign, and hours are forgotten after 12 hours.
+- Only you set or end your break, except that it goes when it's over or you're removed.
 - Only you give your permission, or give up your place in a campaign, unless you're removed or the campaign is ended.
 - Only the host or its last regular ends a campaign. Only a regular adds regulars or changes its length, and nobody changes its game.
 - An outsider can only join a group, by using up an invitation that's still good. Only the host invites anyone or removes someone else.
@@ -86,15 +91,18 @@ That an account is in at most 50 groups is checked on every change, and isn't pr
 
 - Routes can only reach a group through src/access.stet. Whether they read, list, change or join, the answer or refusal that they get there is the same whatever is in a group that the caller isn't in, and whether or not it exists, unless the caller has a good invitation to it. The proof says nothing of timing, or of ids, which show when they were made. That whole replies are the same too is only tested, on every route.
 - A player can read each of their groups, and their list has just those. A good invitation lets a newcomer in if the name is free and there's room. A player can start any match of theirs that follows the rules.
-- A permission that's given is recorded, and one that's taken back is gone. Giving up a place ends its permission. Someone who leaves keeps no hours, copy, place or permission for a newcomer of the same name to inherit.
-- Rounding to minutes never adds to anyone's hours.
+- A permission that's given is recorded, and one that's taken back is gone. Giving up a place ends its permission. Someone who leaves keeps no hours, break, report, copy, place or permission for a newcomer of the same name to inherit.
+- Rounding to minutes never adds to the hours that you enter, or takes from your break.
+- A report changes nothing but who's reported, and the first reporter's name stays. Saying that you're here is never refused while you're reported, ends the report, and keeps your hard stop and wishes. Starting a match ends its players' reports.
+- As time passes, nobody's minutes sat out grow while they're missing, or over a stretch that lies wholly in their break. The count for a stretch that's only partly in one is only tested.
 
 ### Only tested
 
-- That the planner's proposals pass the checks, and leave no room for another ordinary match unless they're cut short. Random evenings test that at every size up to 24 players, 100 games and 20 campaigns.
+- That the planner's proposals pass the checks, and leave no room for another ordinary match unless they're cut short. Random evenings test that at every size up to 24 players, 100 games and 20 campaigns, with and without breaks and missing players.
 - That if up to five campaigns can all be played with all their regulars, they are. Random evenings are built around such a timetable.
-- That no campaign is left out which would fit beside the booked sessions, that the time sat out is counted rightly as matches really start, overrun and end, and that a plan stands while the evening goes as booked. Random evenings of six players test those against a slow model, which also has to agree with the check of fairness.
+- That no campaign is left out which would fit beside the booked sessions, that the time sat out is counted rightly as matches really start, overrun and end and players come and go, and that a plan stands while the evening goes as booked. Random evenings of six players test those against a slow model, which also has to agree with the check of fairness.
 - That parties merge for someone whom no one party has room for, which is the rest of rule 8 in NOTES.md. In random evenings with a free game that could seat them, they never wait for three matches' time. If only some can play that game, a merge can fall through, and rarely does so all evening.
+- When a report, a break or an early arrival is refused, what else ends a report or a break, and who is `kept_late`, by examples.
 - How favorites count, the JSON, who may report a match's end, that a closed account leaves all its groups, crashes and races, by examples.
 
 The planner is a heuristic, and doesn't always find the best evening.
