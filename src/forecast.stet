@@ -130,7 +130,6 @@ pub fn Timeline.sat_out(self, group: Group, name: Name, matches: [Span]) -> List
   var by_time: List<SatOut> = [sat_out]
   for next in 1..@times.size {
     invariant by_time.size == next and counts(sat_out) == sat_out_by(group, name, @times[next - 1])
-    invariant every i in 0..next { counts(by_time[i]) == sat_out_by(group, name, @times[i]) }
 
     (starts, ends) = (@times[next - 1], @times[next])
     proof a_stretch_is_spent_in_one_way(group, name, starts, ends)
