@@ -1,7 +1,7 @@
 # Notes
 
 ## Open questions about the spec
-None.
+- May I leave a match if the others couldn't have started it without me? The ticket for leaving early says that they play on, but doesn't name rules 1 and 2, so those win. Leaving is 409 `wrong_size` if the game doesn't allow the number who'd stay, as in a duel, and 409 `no_access` if I have the party's only copy. I can still finish the match for everyone. If those rules should only bind a match as it starts, both refusals can go.
 
 ## Rules that must always hold
 1. My party has a number of players that the game allows.
@@ -15,6 +15,8 @@ None.
 9. Being reported missing never changes my hours, wishes, permissions or minutes sat out, and I can always undo it at once by saying that I'm here.
 10. No match of mine is planned or started that overlaps my break, and nobody else can set or end it.
 11. I'm never booked, or counted as sitting out, while I'm missing.
+12. Nobody else can take me out of a match that goes on, short of removing me from the group.
+13. Leaving a match never changes anyone's hours, wishes or break.
 
 ## Other rules
 **Planning**
@@ -49,6 +51,9 @@ None.
 - A match that's under way may run past a hard stop. The service records the overrun, names the players who are kept late, and books them nothing more.
 - A match that's past its end with no word is taken to need five more minutes, and after three hours to be over. Until then, whoever is online without a match is sitting out.
 - A match that's finished in the minute that it began leaves no record.
+- A player can leave a match that's under way, and is then like anyone else without one. The others play on, and the match keeps its id, start and end. If its last player leaves, that finishes it.
+- Leaving is refused with the first that applies: 404 if no match under way has that id, `not_in_party` even for the host, `is_session` for a campaign's session, even one with a single player, and then `wrong_size` or `no_access` if it would make those who stay break rule 1 or rule 2. A rule that the party already breaks, as when its game has been edited or removed or a player has left the group, holds nobody back.
+- A leaver's wait for a seat begins again, unless they leave in the minute that the match began. `played` lists only those who stayed, so the plan weighs a leaver's wish for that game as if they hadn't yet played it tonight.
 - Hours and matches are forgotten 12 hours after they end. A player has one stretch of hours at a time in each group, and groups don't know of each other's plans, so someone in two can be booked in both at once.
 
 **Groups**
