@@ -1,6 +1,6 @@
 # Tonight's Games With Friends
 
-An HTTP service that arranges friends' staggered free evenings into game sessions. Players enter their hours, the games they own and what they feel like playing. The service books a sequence of parties, splits and merges them as people come and go, and favors whoever sat out recently, by changing the game if need be. When a match overruns, or someone is missing, early or on a break, it replans the rest of the evening.
+An HTTP service that arranges friends' staggered free evenings into game sessions. Players enter their hours, the games they own and what they feel like playing. The service books a sequence of parties, splits and merges them as people come and go, and favors whoever sat out recently, by changing the game if need be. When a match overruns, or someone leaves one or is missing, early or on a break, it replans the rest of the evening.
 
 ## Running it
 
@@ -54,6 +54,7 @@ These are under `/groups/:id`, which is 404 to outsiders. A name has up to 32 of
 | `POST /tonight/matches` | `game`, `players`, and for a session `campaign` | Starts a match now, and returns its `id` |
 | `PUT /tonight/matches/:id/end` | `ends` | Reports an overrun |
 | `POST /tonight/matches/:id/finish` | | Ends the match now |
+| `DELETE /tonight/matches/:id/me` | | Takes you out of an ordinary match, which goes on for the others |
 
 NOTES.md has the finer rules and the limits.
 

@@ -181,6 +181,20 @@ pub fn finish(edit group: Group, me: Name, id: Str) {
   if finished.starts < finished.ends { group.played.push(finished) }
 }
 
+// Takes a player out of a match, which goes on for the others. `catch_up` has already counted the
+// minutes that they played.
+pub fn leave(edit group: Group, me: Name, id: Str) {
+  party = group.playing.get(id)?.party else fail error.not_found()
+  if not party.players.has(me) { fail not_in_party() }
+  if party.campaign is not none {
+    fail error.conflict("A session's players finish it together.", code: "is_session")
+  }
+
+  others = party.players.filter(player => player != me)
+  if others.is_empty() { return finish(edit group, me, id) }
+  group.playing[id].party.players = others
+}
+
 // The host may report for a party that has gone to bed without doing so.
 fn check_may_report(group: Group, me: Name, id: Str) {
   under_way = group.playing.get(id) else fail error.not_found()

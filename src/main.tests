@@ -118,6 +118,8 @@ fn set_up_customer(name: Str) -> Customer {
   started = "{matches}/{host.post(matches, session.finish()).text_at("id")}"
   _ = host.put("{started}/end", json.object().put("ends", at("10:30")).finish())
   _ = host.post("{started}/finish", "")
+  shared = host.post(matches, party_json(games[0], regulars)).text_at("id")
+  for client in [host, player] { _ = client.delete("{matches}/{shared}/me") }
   _ = player.put("{group}/tonight/missing/{name}", "")
   _ = player.post("{group}/tonight/here", "")
   _ = player.post(matches, party_json(games[0], ["{name}-2"]))
@@ -168,8 +170,11 @@ test "an outsider can't tell that a group exists" with scenarios {
       reply
     })
 
-    _ = accept(zed, "/groups/{made.text_at("id")}", "a guess", "ann")
-    _ = begin_an_evening(zed, make_group(zed, "ann"), "ann")
+    hidden = "/groups/{made.text_at("id")}"
+    _ = accept(zed, hidden, "a guess", "ann")
+    own = make_group(zed, "ann")
+    started = begin_an_evening(zed, own, "ann").text_at("id")
+    for group in [hidden, own] { _ = zed.delete("{group}/tonight/matches/{started}/me") }
   })
 }
 
@@ -188,6 +193,7 @@ test "what a group does is hidden from someone it removed, who's in another with
 
     _ = accept(bo, hidden, spare, "bo")
     _ = bo.post("{hidden}/tonight/matches/{started.text_at("id")}/finish", "")
+    _ = bo.delete("{hidden}/tonight/matches/{started.text_at("id")}/me")
     _ = begin_an_evening(ann, shared, "ann")
   })
 }

@@ -19,6 +19,7 @@ pub fn add_routes(edit router: http.Router<Text>) {
   router.write("POST /groups/:id/tonight/matches", start_match)
   router.write("PUT /groups/:id/tonight/matches/:match_id/end", set_end)
   router.write("POST /groups/:id/tonight/matches/:match_id/finish", finish_match)
+  router.write("DELETE /groups/:id/tonight/matches/:match_id/me", leave_match)
 }
 
 fn show(caller: SignedIn<Text>, request: Request, id: Str) -> TonightView {
@@ -114,6 +115,13 @@ fn set_end(
 fn finish_match(caller: SignedIn<Text>, request: Request, id: Str, match_id: Str) -> Response {
   change_group(caller, request, id, (group, me, _) => {
     evening.finish(edit group, me, match_id)
+    http.empty(204)
+  })
+}
+
+fn leave_match(caller: SignedIn<Text>, request: Request, id: Str, match_id: Str) -> Response {
+  change_group(caller, request, id, (group, me, _) => {
+    evening.leave(edit group, me, match_id)
     http.empty(204)
   })
 }
