@@ -21,7 +21,7 @@ pub fn refusal(group: Group, booking: Booking) -> Refusal? {
   party = booking.party
   game = group.games.get(party.game) else return :unknown_game
   if not has_no_repeats(party.players) { return :listed_twice }
-  if not game.party_sizes.any(size => size == party.players.size) { return :wrong_size }
+  if not allows(game, party.players.size) { return :wrong_size }
   prove has_allowed_size(group, party)  // Without this step, the proof takes a long search.
   if not can_launch(game, party.players) { return :no_access }
   if party.campaign is some(name) {
@@ -56,6 +56,15 @@ pub fn refusal(group: Group, booking: Booking) -> Refusal? {
   none
 }
 
+// Returns the first rule that a party follows, but would break with only those who stay. It may
+// break one already, since its game can be edited or removed while it plays.
+pub fn refusal_to_shrink(group: Group, party: Party, staying: [Name]) -> Refusal? {
+  game = group.games.get(party.game) else return none
+  if allows(game, party.players.size) and not allows(game, staying.size) { return :wrong_size }
+  if can_launch(game, party.players) and not can_launch(game, staying) { return :no_access }
+  none
+}
+
 // Whether two parties can't play at the same time.
 pub fn compete(one: Party, other: Party) -> Bool {
   claim result == not are_apart(one, other)
@@ -63,6 +72,8 @@ pub fn compete(one: Party, other: Party) -> Bool {
   (one.campaign is not none and one.campaign == other.campaign)
     or one.players.any(player => other.players.has(player))
 }
+
+fn allows(game: Game, count: Int) -> Bool { game.party_sizes.any(size => size == count) }
 
 fn can_launch(game: Game, players: [Name]) -> Bool {
   match game.access {

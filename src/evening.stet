@@ -192,6 +192,10 @@ pub fn leave(edit group: Group, me: Name, id: Str) {
 
   others = party.players.filter(player => player != me)
   if others.is_empty() { return finish(edit group, me, id) }
+  if booking_rules.refusal_to_shrink(group, party, others) is some(refusal) {
+    fail refused(refusal)
+  }
+
   group.playing[id].party.players = others
 }
 

@@ -208,3 +208,57 @@ test "leaving changes nobody's hours, wishes or break" {
     expect five.shown().json_at("playing.0.kept_late") == `["ann","bo","cy"]`
   })
 }
+
+// ## Those who stay
+
+test "nobody leaves a number of players that the game doesn't allow, but they can finish" {
+  with_server(() => {
+    five = raiders()
+    five.put_game("doubles", `{"party_sizes":[2,4],"minutes":30,"access":"free"}`)
+    started = if each(true, false) {
+      five.begin("duel", ["ann", "bo"])
+    } else {
+      five.begin("doubles", all_but_ed)
+    }
+
+    set_clock("19:10")
+    expect five.refusal_to_leave(bo, started) == "409 wrong_size"
+    expect five.clients[bo].post("{started}/finish", "").status() == 204
+  })
+}
+
+// Only the owners have it, and one copy is enough for a party.
+fn Five.begin_shared_raid(self, owners: [Int]) -> Text {
+  @put_game("raid", `{"party_sizes":[2,3,4],"minutes":60,"access":"one_copy"}`)
+  for owner in owners { _ = @clients[owner].put("{@group}/games/raid/my-copy", "") }
+  @begin("raid", all_but_ed)
+}
+
+test "nobody leaves with the party's only copy" {
+  with_server(() => {
+    five = raiders()
+    raid = five.begin_shared_raid([cy, di, ed])
+    set_clock("19:10")
+    five.leave(di, raid)
+    expect five.refusal_to_leave(cy, raid) == "409 no_access"
+    five.leave(bo, raid)
+    expect five.refusal_to_leave(cy, raid) == "409 wrong_size"
+  })
+}
+
+test "a rule that the party already breaks holds nobody back" {
+  with_server(() => {
+    five = raiders()
+    raid = five.begin_shared_raid([di])
+    set_clock("19:10")
+    expect five.clients[di].delete("{five.group}/games/raid/my-copy").status() == 204
+    if each(true, false) {
+      five.put_game("raid", `{"party_sizes":[5],"minutes":60,"access":"one_copy"}`)
+    } else {
+      expect five.clients[ann].delete("{five.group}/games/raid").status() == 204
+    }
+
+    for player in [di, cy, bo, ann] { five.leave(player, raid) }
+    expect summary(five.shown(), "played.0") == ("raid", at("19:00"), at("19:10"), `["ann"]`)
+  })
+}
