@@ -1,5 +1,6 @@
 // Leaving a match early, on the real server.
 import json
+import tasks
 import server/scenarios { Reply, power_loss, start }
 import ./helpers { Five, at, break_json, five_friends, hours, party_json, set_clock, with_server }
 
@@ -260,5 +261,20 @@ test "a rule that the party already breaks holds nobody back" {
 
     for player in [di, cy, bo, ann] { five.leave(player, raid) }
     expect summary(five.shown(), "played.0") == ("raid", at("19:00"), at("19:10"), `["ann"]`)
+  })
+}
+
+test "when three of four leave at once, two of them get out, and nobody else does" {
+  with_server(() => {
+    five = raiders()
+    raid = five.begin("raid", all_but_ed)
+    set_clock("19:10")
+    statuses = simulate(only: [], () => {
+      tasks.map_index(3, player => five.clients[player].delete("{raid}/me").status())
+    })
+
+    expect statuses.sorted() == [204, 204, 409]
+    refused = statuses.find(409) else panic("one of them was refused")
+    expect five.shown().json_at("playing.0.players") == json.encode([all_but_ed[refused], "di"])
   })
 }

@@ -49,7 +49,7 @@ pub spec fn all_go_on(was: Group, now: Group) -> Bool {
   }
 }
 
-// Its end may move, and it may lose a player who leaves the group.
+// Its end may move, and it may lose a player who leaves it or the group.
 spec fn goes_on_as(earlier: Booking, later: Booking) -> Bool {
   later.starts == earlier.starts
     and later.party.game == earlier.party.game

@@ -44,6 +44,16 @@ pub fn respects_breaks(was: Group, now: Group, account: Str, time: Moment) -> Bo
     })
 }
 
+// Whether the other players are still in each of their matches that goes on, unless they've gone.
+pub fn respects_seats(was: Group, now: Group, account: Str) -> Bool {
+  now.playing.all((id, later) => {
+    earlier = was.playing.get(id) else return true
+    earlier.party.players.all(name => {
+      later.party.players.has(name) or is_theirs(now, name, account) or not now.players.has(name)
+    })
+  })
+}
+
 // Whether the other players own just what they did, of the games that the group still has.
 pub fn respects_owners(was: Group, now: Group, account: Str) -> Bool {
   now.games.all((name, game) => {

@@ -12,6 +12,7 @@ import ./membership_rules { keeps_outsiders_out, respects_players }
 import ./plan_rules
 import ./player_rules {
   respects_breaks, respects_campaigns, respects_hours, respects_owners, respects_regulars,
+  respects_seats,
 }
 import ./schedule
 
@@ -89,6 +90,10 @@ pub State is saved_state.Stored {
     own_breaks = all_edits(before, after, (was, now) => respects_breaks(was, now, account, time))
     kept_own_breaks = tx.keeps_rule("only a player can set or end their own break", own_breaks)
     proved require kept_own_breaks
+
+    own_seats = all_edits(before, after, (was, now) => respects_seats(was, now, account))
+    kept_own_seats = tx.keeps_rule("only a player can take themselves out of a match", own_seats)
+    proved require kept_own_seats
 
     own_copies = all_edits(before, after, (was, now) => respects_owners(was, now, account))
     kept_own_copies = tx.keeps_rule("only a player can say what they own", own_copies)

@@ -160,6 +160,20 @@ test "only a player can set or end their own break" {
   expect broken_rule("ann", group => group.breaks["bo"] = dinner) == rule
 }
 
+test "only a player can take themselves out of a match" {
+  rule = "only a player can take themselves out of a match"
+  for (account, broken) in [("bo", none), ("cy", some(rule)), ("ann", some(rule))] {
+    expect broken_rule(account, group => group.playing["m"].party.players = []) == broken
+  }
+
+  // A match may end, and a seat goes with its player.
+  expect broken_rule("ann", group => group.playing.clear()) is none
+  expect broken_rule("ann", group => {
+    group.dismiss("ann", "bo")
+    group.playing["m"] = quest([], "saga")
+  }) is none
+}
+
 test "only a player can say what they own" {
   rule = "only a player can say what they own"
   for (account, broken) in [("cy", none), ("ann", some(rule))] {
