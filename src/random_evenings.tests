@@ -4,7 +4,7 @@ import random
 import ./booking_rules { refusal }
 import ./evening
 import ./fairness
-import ./group { Access, Booking, Break, Group, Name, Party }
+import ./group { Access, Booking, Break, Game, Group, Name, Party }
 import ./plan_rules
 import ./planner
 import ./samples { add_break, add_campaign, add_game, add_player, group_of, minute, thursday }
@@ -343,6 +343,47 @@ fn come_or_go(edit rng: random.Rng, edit group: Group) {
   }
 }
 
+// Whether these players could have started the game, if they'd been free and willing.
+fn could_play(group: Group, game: Name, players: List<Name>) -> Bool {
+  Game { party_sizes, access, owners, .. } = group.games[game]
+  copies = players.count(name => owners.has(name))
+  needed = match access {
+    :own_copy => players.size
+    :one_copy => 1
+    :free => 0
+  }
+
+  party_sizes.any(size => size == players.size) and copies >= needed
+}
+
+// Someone tries to leave a match, and is usually one of its players.
+fn walk_out(edit rng: random.Rng, edit group: Group) {
+  id = copy (rng.choice(group.playing.keys()) else return)
+  var expected = copy group
+  Booking { party, starts, .. } = copy group.playing[id]
+  name = if rng.below(5) == 0 {
+    names[rng.below(names.size)]
+  } else {
+    party.players[rng.below(party.players.size)]
+  }
+
+  others = party.players.filter(other => other != name)
+  may_leave = party.players.has(name)
+    and party.campaign is none
+    and (others.is_empty() or could_play(group, party.game, others))
+  if may_leave and others.is_empty() {
+    expected.playing.retain((other, _) => other != id)
+    if starts < group.as_of {
+      expected.played.push(Booking { party, starts, ends: group.as_of })
+    }
+  } else if may_leave {
+    expected.playing[id].party.players = others
+  }
+
+  evening.leave(edit group, name, id) catch _ { expect not may_leave }
+  expect group == expected
+}
+
 // Until there's word of its end, a match goes on for up to three hours more than it should.
 fn pass_time(edit group: Group, time: Moment) {
   matches = group.playing.map((_, it) => Booking { ..it, ends: it.ends + 3h })
@@ -354,7 +395,13 @@ fn pass_time(edit group: Group, time: Moment) {
   }
 }
 
-fn play_out(edit rng: random.Rng, take group: Group, steps: Int, has_absences: Bool = false) {
+fn play_out(
+  edit rng: random.Rng,
+  take group: Group,
+  steps: Int,
+  has_absences: Bool = false,
+  has_leavers: Bool = false,
+) {
   var now = 0
   group.as_of = minute(now)
   for step in 0..steps {
@@ -363,6 +410,7 @@ fn play_out(edit rng: random.Rng, take group: Group, steps: Int, has_absences: B
     before = if step == 0 { Group { ..group, hours: Map() } } else { copy group }
     act(edit rng, edit group, "{step}")
     if has_absences { come_or_go(edit rng, edit group) }
+    if has_leavers and rng.below(2) == 0 { walk_out(edit rng, edit group) }
     schedule.revise(edit group, before)
     expect has_fair_seats(group)
     expect loses_no_turn(group)
@@ -389,6 +437,15 @@ test "so is every plan of an evening with breaks, missing friends and early ones
   for group in [random_group(edit rng), group_with_a_favorite(edit rng)] {
     play_out(edit rng, with_absences(edit rng, group), 30, has_absences: true)
   }
+}
+
+test "so is every plan of an evening in which friends leave matches early" (seed: u32) {
+  set_time_limit(120s)
+  var rng = random.new(seed)
+  plain = random_group(edit rng)
+  play_out(edit rng, plain, 30, has_leavers: true)
+  favorite = group_with_a_favorite(edit rng)
+  play_out(edit rng, with_absences(edit rng, favorite), 30, has_absences: true, has_leavers: true)
 }
 
 test "last night's sessions only keep a campaign out of the plan for 12 hours" (seed: u32) {
