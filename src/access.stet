@@ -100,12 +100,30 @@ pub fn State.remove_member(edit self, edit tx: Tx, _member_id: Str) -> Bool {
     every id: Text { not @is_open_to(tx.user_id, id) }
   }
 
-  // State.rules asks this too. Stating it here keeps that proof short.
+  // State.rules asks these too. Stating them here keeps that proof short.
   claim every id: Text {
     if (old @groups).row(id) is some(was) and @groups.row(id) is some(now) {
       identical(was, now)
         or (respects_hours(was, now, old tx.user_id, old tx.now)
           and respects_breaks(was, now, old tx.user_id, old tx.now))
+    }
+  }
+
+  claim every id: Text {
+    if (old @groups).row(id) is some(was) and @groups.row(id) is some(now) {
+      identical(was, now) or respects_seats(was, now, old tx.user_id, old tx.now)
+    }
+  }
+
+  claim every id: Text {
+    if (old @groups).row(id) is some(was) and @groups.row(id) is some(now) {
+      identical(was, now) or respects_campaigns(was, now, old tx.user_id)
+    }
+  }
+
+  claim every id: Text {
+    if (old @groups).row(id) is some(was) and @groups.row(id) is some(now) {
+      identical(was, now) or respects_owners(was, now, old tx.user_id)
     }
   }
 

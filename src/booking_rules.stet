@@ -58,7 +58,9 @@ pub fn refusal(group: Group, booking: Booking) -> Refusal? {
 
 // Returns the first rule that a party follows, but would break with only those who stay. It may
 // break one already, since its game can be edited or removed while it plays.
-pub fn refusal_to_shrink(group: Group, party: Party, staying: [Name]) -> Refusal? {
+pub fn refusal_to_shrink(group: Group, party: Party, staying: List<Name>) -> Refusal? {
+  claim (result is none) == stays_playable(group, party, Party { ..party, players: staying })
+
   game = group.games.get(party.game) else return none
   if allows(game, party.players.size) and not allows(game, staying.size) { return :wrong_size }
   if can_launch(game, party.players) and not can_launch(game, staying) { return :no_access }
@@ -116,6 +118,15 @@ pub spec fn is_allowed(group: Group, booking: Booking) -> Bool {
 pub spec fn are_apart(one: Party, other: Party) -> Bool {
   (one.campaign is none or one.campaign != other.campaign)
     and every player in one.players { not other.players.has(player) }
+}
+
+// If the party had an allowed number of players, or access to its game, it still has.
+pub spec fn stays_playable(group: Group, was: Party, now: Party) -> Bool {
+  game = group.games.get(was.game) else return true
+  was_allowed = any size in game.party_sizes { size == was.players.size }
+  (if was_allowed {
+    any size in game.party_sizes { size == now.players.size }
+  }) and if all_have_access(group, was) { all_have_access(group, now) }
 }
 
 pub spec fn has_allowed_size(group: Group, party: Party) -> Bool {

@@ -21,6 +21,10 @@ pub fn Booking.expected_end(self, now: Moment) -> Moment {
 fn Group.drop_from_matches(edit self, name: Name) {
   claim identical(self, Group { ..old self, playing: @playing, played: @played })
   claim match_rules.all_go_on(old self, self)
+  claim every id, later in @playing {
+    (old @playing).get(id) is some(earlier)
+      and later.party.players == earlier.party.players.filter(player => player != name)
+  }
 
   for _, edit under_way in @playing { under_way.party.players.retain(player => player != name) }
   for edit past in @played { past.party.players.retain(player => player != name) }

@@ -45,6 +45,9 @@ pub spec fn has_only_aged(was: Group, now: Group) -> Bool {
   identical(now, Group { ..was, players, hours, breaks, missing, as_of, playing, played, plan })
     and has_same_accounts(was, now)
     and (every id, under_way in playing { was.playing.get(id) == under_way })
+    and (every id, begun in was.playing {
+      playing.has(id) or begun.ends + longest_silence <= as_of
+    })
     and (every name, kept in hours { was.hours.get(name) == kept })
     and (every name, kept in breaks { was.breaks.get(name) == kept })
     and (every name, given in was.breaks { breaks.has(name) or given.until <= as_of })
@@ -116,6 +119,8 @@ fn playing_until(
 
 // Starts a match now. It needn't be one that was booked, but it has to follow the same rules.
 pub fn start(edit group: Group, me: Name, id: Str, take party: Party) -> Booking {
+  require not group.playing.has(id)  // or it would replace someone else's match
+
   claim if succeeds {
     result.party == old party
       and group.playing.get(id) == result
@@ -184,6 +189,32 @@ pub fn finish(edit group: Group, me: Name, id: Str) {
 // Takes a player out of a match, which goes on for the others. `catch_up` has already counted the
 // minutes that they played.
 pub fn leave(edit group: Group, me: Name, id: Str) {
+  claim succeeds == may_leave(old group, me, id)
+  claim if fails { identical(group, old group) }
+
+  // It changes nobody's hours, wishes or break, and no other match under way.
+  claim identical(group, Group { ..old group, playing: group.playing, played: group.played })
+  claim every other: Text {
+    other == id or group.playing.get(other) == (old group).playing.get(other)
+  }
+
+  // The match loses just this player, and only ends if it has no other.
+  claim if succeeds and (old group).playing.get(id) is some(earlier) {
+    rest = without(earlier.party, me)
+    group.playing.get(id)
+      == if rest.players.is_empty() { none } else { some(Booking { ..earlier, party: rest }) }
+  }
+
+  // Nobody is left in a party that the leaver has made unplayable, or goes on with a campaign
+  // without them.
+  claim if (old group).playing.get(id) is some(earlier) and group.playing.get(id) is some(later) {
+    booking_rules.stays_playable(group, earlier.party, later.party)
+  }
+
+  claim if (old group).playing.get(id) is some(earlier) and earlier.party.campaign is not none {
+    group.playing.get(id) == earlier
+  }
+
   party = group.playing.get(id)?.party else fail error.not_found()
   if not party.players.has(me) { fail not_in_party() }
   if party.campaign is not none {
@@ -197,6 +228,18 @@ pub fn leave(edit group: Group, me: Name, id: Str) {
   }
 
   group.playing[id].party.players = others
+}
+
+spec fn may_leave(group: Group, me: Name, id: Str) -> Bool {
+  party = group.playing.get(id)?.party else return false
+  rest = without(party, me)
+  party.players.has(me)
+    and party.campaign is none
+    and (rest.players.is_empty() or booking_rules.stays_playable(group, party, rest))
+}
+
+spec fn without(party: Party, name: Name) -> Party {
+  Party { ..party, players: party.players.filter(player => player != name) }
 }
 
 // The host may report for a party that has gone to bed without doing so.

@@ -142,6 +142,7 @@ pub fn Group.remove_player(edit self, name: Name) {
 
   claim player_rules.has_same_hours(old self, self)
   claim player_rules.has_same_breaks(old self, self)
+  claim player_rules.has_same_seats(old self, self)
   claim match_rules.all_go_on(old self, self)
   claim @invitations.is_empty() and (@host == old @host or name == old @host)
 

@@ -45,10 +45,11 @@ pub fn respects_breaks(was: Group, now: Group, account: Str, time: Moment) -> Bo
 }
 
 // Whether the other players are still in each of their matches that goes on, unless they've gone.
-pub fn respects_seats(was: Group, now: Group, account: Str) -> Bool {
+// One that's three hours past its end is over, whatever has its id now.
+pub fn respects_seats(was: Group, now: Group, account: Str, time: Moment) -> Bool {
   now.playing.all((id, later) => {
     earlier = was.playing.get(id) else return true
-    earlier.party.players.all(name => {
+    earlier.ends + 3h <= time or earlier.party.players.all(name => {
       later.party.players.has(name) or is_theirs(now, name, account) or not now.players.has(name)
     })
   })
@@ -111,6 +112,16 @@ pub spec fn has_same_breaks(was: Group, now: Group) -> Bool {
     and every name, pause in now.breaks { was.breaks.get(name) == pause }
 }
 
+pub spec fn has_same_seats(was: Group, now: Group) -> Bool {
+  every id, later in now.playing {
+    if was.playing.get(id) is some(earlier) {
+      every name in earlier.party.players {
+        later.party.players.has(name) or not now.players.has(name)
+      }
+    }
+  }
+}
+
 // A change begins by bringing the group up to the present, and these rules allow that.
 pub proof fn upkeep_takes_nothing(was: Group, aged: Group, now: Group, account: Str, time: Moment) {
   require has_only_aged(was, aged)
@@ -125,5 +136,11 @@ pub proof fn upkeep_takes_nothing(was: Group, aged: Group, now: Group, account: 
     respects_breaks(was, now, account, time)
   }
 
+  claim if aged.as_of <= time
+      and (has_same_seats(aged, now) or respects_seats(aged, now, account, time)) {
+    respects_seats(was, now, account, time)
+  }
+
   claim if respects_regulars(aged, now, account) { respects_regulars(was, now, account) }
+  claim if respects_campaigns(aged, now, account) { respects_campaigns(was, now, account) }
 }

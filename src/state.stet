@@ -91,7 +91,7 @@ pub State is saved_state.Stored {
     kept_own_breaks = tx.keeps_rule("only a player can set or end their own break", own_breaks)
     proved require kept_own_breaks
 
-    own_seats = all_edits(before, after, (was, now) => respects_seats(was, now, account))
+    own_seats = all_edits(before, after, (was, now) => respects_seats(was, now, account, time))
     kept_own_seats = tx.keeps_rule("only a player can take themselves out of a match", own_seats)
     proved require kept_own_seats
 
