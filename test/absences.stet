@@ -1,10 +1,10 @@
-// Has every player of the largest group come early, take a break and go missing on the built
-// server.
+// Has every player of the largest group come early, take a break, go missing and leave a match on
+// the built server.
 import exec
 import json
 import ./largest {
-  Tonight, add_games, campaign_count, change, game_count, make_group, names, player_count, put,
-  sign_up, start,
+  Made, Tonight, add_games, campaign_count, change, game_count, make_group, names, player_count,
+  put, sign_up, start,
 }
 
 fn main() {
@@ -48,5 +48,19 @@ fn main() {
     panic("a campaign wasn't booked")
   }
 
+  party = json.object().put("game", games[0]).put("players", players).finish()
+  started = host.post_json<Made>("/groups/{id}/tonight/matches", party).id
+  var slowest = 0s
+  for i, client in clients {
+    began = Clock.monotonic()
+    change(client, "DELETE", "/groups/{id}/tonight/matches/{started}/me")
+    slowest = max(slowest, Clock.monotonic() - began)
+    playing = host.get_json<Tonight>("/groups/{id}/tonight").playing
+    if playing.flat_map(it => it.players) != players[i + 1..] {
+      panic("the match doesn't have just those who stayed")
+    }
+  }
+
+  Console.print("leaving a match took at most {slowest}")
   _ = exec.stop(server, :term, 10s)
 }
