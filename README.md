@@ -54,7 +54,7 @@ These are under `/groups/:id`, which is 404 to outsiders. A name has up to 32 of
 | `POST /tonight/matches` | `game`, `players`, and for a session `campaign` | Starts a match now, and returns its `id` |
 | `PUT /tonight/matches/:id/end` | `ends` | Reports an overrun |
 | `POST /tonight/matches/:id/finish` | | Ends the match now |
-| `DELETE /tonight/matches/:id/me` | | Takes you out of an ordinary match, which goes on for the others |
+| `DELETE /tonight/matches/:id/me` | | Takes you out of an ordinary match, if the others can play on without you |
 
 NOTES.md has the finer rules and the limits.
 
@@ -81,6 +81,7 @@ It's proved that no route saves a plan that fails them, and that a plan passes t
 - A match only starts with an allowed party that has access, with its campaign's regulars or their permission, within its players' hours and wishes, clear of their breaks, and with no player or campaign that's in another of the group's matches under way. After that it never gains a player. So if nobody is in two of its matches under way, no change or overrun puts them in two.
 - Only you change your hours and wishes, or say what you own. The exceptions are that they go when you're removed, a wish or a copy goes with its game or campaign, and hours are forgotten after 12 hours.
 - Only you set or end your break, except that it goes when it's over or you're removed.
+- Only you take yourself out of a match that goes on, unless you're removed from the group.
 - Only you give your permission, or give up your place in a campaign, unless you're removed or the campaign is ended.
 - Only the host or its last regular ends a campaign. Only a regular adds regulars or changes its length, and nobody changes its game.
 - An outsider can only join a group, by using up an invitation that's still good. Only the host invites anyone or removes someone else.
@@ -95,15 +96,17 @@ That an account is in at most 50 groups is checked on every change, and isn't pr
 - A permission that's given is recorded, and one that's taken back is gone. Giving up a place ends its permission. Someone who leaves keeps no hours, break, report, copy, place or permission for a newcomer of the same name to inherit.
 - Rounding to minutes never adds to the hours that you enter, or takes from your break.
 - A report changes nothing but who's reported, and the first reporter's name stays. Saying that you're here is never refused while you're reported, ends the report, and keeps your hard stop and wishes. Starting a match ends its players' reports.
+- You can leave a match exactly when you're in it, it isn't a campaign's session, and leaving doesn't cost those who stay an allowed number of players or their access to the game. It then loses just you, keeps its id, start and end, and is only over if you were its last player. Leaving changes no other match under way and nobody's hours, wishes or break, and a refusal changes nothing.
 - As time passes, nobody's minutes sat out grow while they're missing, or over a stretch that lies wholly in their break. The count for a stretch that's only partly in one is only tested.
 
 ### Only tested
 
 - That the planner's proposals pass the checks, and leave no room for another ordinary match unless they're cut short. Random evenings test that at every size up to 24 players, 100 games and 20 campaigns, with and without breaks and missing players.
 - That if up to five campaigns can all be played with all their regulars, they are. Random evenings are built around such a timetable.
-- That no campaign is left out which would fit beside the booked sessions, that the time sat out is counted rightly as matches really start, overrun and end and players come and go, and that a plan stands while the evening goes as booked. Random evenings of six players test those against a slow model, which also has to agree with the check of fairness.
+- That no campaign is left out which would fit beside the booked sessions, that the time sat out is counted rightly as matches really start, overrun and end and players come and go, and that a plan stands while the evening goes as booked. Random evenings of six players, who in some leave matches early, test those against a slow model, which also has to agree with the check of fairness.
 - That parties merge for someone whom no one party has room for, which is the rest of rule 8 in NOTES.md. In random evenings with a free game that could seat them, they never wait for three matches' time. If only some can play that game, a merge can fall through, and rarely does so all evening.
 - When a report, a break or an early arrival is refused, what else ends a report or a break, and who is `kept_late`, by examples.
+- Which refusal a leaver gets, what becomes of their wait for a seat, and what `played` then lists, by examples.
 - How favorites count, the JSON, who may report a match's end, that a closed account leaves all its groups, crashes and races, by examples.
 
 The planner is a heuristic, and doesn't always find the best evening.
