@@ -118,11 +118,10 @@ fn set_up_customer(name: Str) -> Customer {
   started = "{matches}/{host.post(matches, session.finish()).text_at("id")}"
   _ = host.put("{started}/end", json.object().put("ends", at("10:30")).finish())
   _ = host.post("{started}/finish", "")
-  shared = host.post(matches, party_json(games[0], regulars)).text_at("id")
-  for client in [host, player] { _ = client.delete("{matches}/{shared}/me") }
   _ = player.put("{group}/tonight/missing/{name}", "")
   _ = player.post("{group}/tonight/here", "")
-  _ = player.post(matches, party_json(games[0], ["{name}-2"]))
+  shared = player.post(matches, party_json(games[0], regulars)).text_at("id")
+  _ = host.delete("{matches}/{shared}/me")
   Customer {
     people: [host, player, leaver],
     refused: [
