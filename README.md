@@ -60,7 +60,9 @@ NOTES.md has the finer rules and the limits.
 
 ## What's proved and what's tested
 
-The proofs are about calls that return, and take the library's word for the store and for who is signed in. `stet prove --list-claims` lists them.
+The proofs are about calls that return, and take the library's word for the store and for who is signed in. `stet prove --list-claims` lists them. They have two limits in common:
+- They judge by what's saved. That your wishes and copies, and a game's or a campaign's details, are saved as you sent them is only tested. So is that a finished session is remembered for its 12 hours.
+- The rules for a match hold as it's planned and as it starts. Once it's under way, it can run past a hard stop, into a break or beyond a regular's permission. It also goes on if its game is edited, or if one of its players leaves the group or is removed.
 
 ### Checked on every plan
 
@@ -71,40 +73,43 @@ The planner only proposes, and separate checks decide. They're proved to accept 
 - each match has its usual length, lies within its players' hours, and isn't something that they ruled out, or an ordinary match of a game that's for campaigns only
 - no match has a player who's missing, or overlaps a player's break
 - nothing is booked in the past, and no player or campaign is in two of the group's matches at once, counting those under way
-- nobody is left out of an ordinary match who could take the seat of someone who will have sat out less by then
-- nobody is idle for the whole of an ordinary match who will have sat out longer than one of its players, if any game could seat them in that player's place, or with the whole party as one party or two
+- if you're idle as an ordinary match starts, and could take one of its seats, that seat doesn't go to someone who will have sat out less than you
+- if you'll have sat out longer than one of an ordinary match's players, you aren't idle for all of it when some game could seat you with that party: in that player's place, or with all of them as one party or two
 
-It's proved that no route saves a plan that fails them, and that a plan passes them once it's been brought up to the present. That holds because they're run on each proposal: if one failed, so would the request, and nothing would be saved. The last two start from the saved time sat out, and foresee the rest as if the evening goes as booked, with a player offline while they're missing or on a break.
+It's proved that no route saves a plan that fails them, and that a plan passes them once it's been brought up to the present. That holds because they're run on each proposal: if one failed, so would the request, and nothing would be saved. The checks only rule plans out, and an empty plan passes them. So it isn't proved that anything gets booked, or which campaign gets a player whom several need.
+
+In the last two rules, the wait since your last match counts first, and your total breaks a tie. Both start from the saved minutes, and go on as if the evening goes as booked. Time that you're missing or on a break doesn't count.
 
 ### Proved of every route, and checked again on every change
 
-- A match only starts with an allowed party that has access, with its campaign's regulars or their permission, within its players' hours and wishes, clear of their breaks, and with no player or campaign that's in another of the group's matches under way. After that it never gains a player. So if nobody is in two of its matches under way, no change or overrun puts them in two.
-- Only you change your hours and wishes, or say what you own. The exceptions are that they go when you're removed, a wish or a copy goes with its game or campaign, and hours are forgotten after 12 hours.
+- A match only starts with an allowed party that has access, within its players' hours and wishes, and clear of their breaks. A session also needs each regular, or their permission.
+- No player or campaign is ever in two of a group's matches under way, however long one overruns. A match never gains a player.
+- Only you change your hours and wishes, or say what you own. But they all go when you're removed, and hours are forgotten 12 hours after they end. A wish or a copy also goes with its game or campaign, and any player can remove a game that no campaign plays.
 - Only you set or end your break, except that it goes when it's over or you're removed.
-- Only you take yourself out of a match that goes on, unless you're removed from the group.
+- Only you take yourself out of a match that goes on, unless you're removed from the group. Others can still finish it for everyone, and who may do that is only tested.
 - Only you give your permission, or give up your place in a campaign, unless you're removed or the campaign is ended.
 - Only the host or its last regular ends a campaign. Only a regular adds regulars or changes its length, and nobody changes its game.
-- An outsider can only join a group, by using up an invitation that's still good. Only the host invites anyone or removes someone else.
+- The one change that an outsider can make to a group is to join it, which uses up an invitation that's still good. Only the host invites anyone or removes someone else.
 - A change is to one group, so a closed account leaves its groups one at a time.
 
 That an account is in at most 50 groups is checked on every change, and isn't proved.
 
 ### Proved of the functions that routes call
 
-- Routes can only reach a group through src/access.stet. Whether they read, list, change or join, the answer or refusal that they get there is the same whatever is in a group that the caller isn't in, and whether or not it exists, unless the caller has a good invitation to it. The proof says nothing of timing, or of ids, which show when they were made. That whole replies are the same too is only tested, on every route.
-- A player can read each of their groups, and their list has just those. A good invitation lets a newcomer in if the name is free and there's room. A player can start any match of theirs that follows the rules.
-- A permission that's given is recorded, and one that's taken back is gone. Giving up a place ends its permission. Someone who leaves keeps no hours, break, report, copy, place or permission for a newcomer of the same name to inherit.
+- Without a good invitation, you learn nothing of a group that you aren't in, not even that it exists. That's proved of src/access.stet, the only way for a route to reach a group, and only tested of the whole replies, on every route. The proof says nothing of timing, or of ids, which show when they were made.
+- A player can read each of their groups, and their list has just those. A good invitation lets a newcomer in if the name is free and there's room, though the limit of 50 groups can still refuse them. A player can start any match of theirs that follows the rules.
+- A permission that's given is recorded, and one that's taken back is gone. Giving up a place ends its permission. Someone who leaves the group keeps no hours, break, report, copy, place or permission for a newcomer of the same name to inherit.
 - Rounding to minutes never adds to the hours that you enter, or takes from your break.
 - A report changes nothing but who's reported, and the first reporter's name stays. Saying that you're here is never refused while you're reported, ends the report, and keeps your hard stop and wishes. Starting a match ends its players' reports.
 - You can leave a match exactly when you're in it, it isn't a campaign's session, and leaving doesn't cost those who stay an allowed number of players or their access to the game. It then loses just you, keeps its id, start and end, and is only over if you were its last player. Leaving changes no other match under way and nobody's hours, wishes or break, and a refusal changes nothing.
-- As time passes, nobody's minutes sat out grow while they're missing, or over a stretch that lies wholly in their break. The count for a stretch that's only partly in one is only tested.
+- Time doesn't add to your minutes sat out while you're missing. For a break, that's proved only of the time between two changes to the group that both fall within it. The rest of a break is only tested.
 
 ### Only tested
 
 - That the planner's proposals pass the checks, and leave no room for another ordinary match unless they're cut short. Random evenings test that at every size up to 24 players, 100 games and 20 campaigns, with and without breaks and missing players.
 - That if up to five campaigns can all be played with all their regulars, they are. Random evenings are built around such a timetable.
 - That no campaign is left out which would fit beside the booked sessions, that the time sat out is counted rightly as matches really start, overrun and end and players come and go, and that a plan stands while the evening goes as booked. Random evenings of six players, who in some leave matches early, test those against a slow model, which also has to agree with the check of fairness.
-- That parties merge for someone whom no one party has room for, which is the rest of rule 8 in NOTES.md. In random evenings with a free game that could seat them, they never wait for three matches' time. If only some can play that game, a merge can fall through, and rarely does so all evening.
+- That parties merge for someone whom no one party has room for, which is the rest of rule 8 in NOTES.md. In random evenings with a free game that could seat them, they never wait for three matches' time. If only some can play that game, a merge can fall through, and on rare evenings they get no match at all.
 - When a report, a break or an early arrival is refused, what else ends a report or a break, and who is `kept_late`, by examples.
 - Which refusal a leaver gets, what becomes of their wait for a seat, and what `played` then lists, by examples.
 - How favorites count, the JSON, who may report a match's end, that a closed account leaves all its groups, crashes and races, by examples.
