@@ -77,3 +77,26 @@ pub fn five_friends(hard_stop: Str = "21:00", game: Str = "heist") -> Five {
 
   Five { group, tonight: "{group}/tonight", clients }
 }
+
+pub data Friends { group: Text, tonight: Text, clients: Map<Text, TestClient> }
+
+// A new group, whose host is the first of these.
+pub fn Friends.new(names: [Str]) -> Friends {
+  host = sign_up(names[0])
+  group = make_group(host, names[0])
+  var clients = Map<Text, TestClient>()
+  clients[names[0]] = host
+  for name in names[1..] { clients[name] = friend(host, group, name) }
+  Friends { group, tonight: "{group}/tonight", clients }
+}
+
+pub fn Friends.add_free_game(self, name: Str, party_sizes: List<Int>, minutes: Int) {
+  form = json.object().put("party_sizes", party_sizes).put("minutes", minutes).put("access", "free")
+  expect @clients.value_at(0).put("{@group}/games/{name}", form.finish()).status() == 204
+}
+
+pub fn Friends.enter(self, name: Str, given_hours: Str) {
+  expect @clients[name].put("{@tonight}/my-hours", given_hours).status() == 204
+}
+
+pub fn Friends.shown_to(self, name: Str) -> Reply { @clients[name].get(@tonight) }
