@@ -81,7 +81,7 @@ pub fn five_friends(hard_stop: Str = "21:00", game: Str = "heist") -> Five {
 pub data Friends { group: Text, tonight: Text, clients: Map<Text, TestClient> }
 
 // A new group, whose host is the first of these.
-pub fn Friends.new(names: [Str]) -> Friends {
+pub fn Friends.new(names: [Text]) -> Friends {
   host = sign_up(names[0])
   group = make_group(host, names[0])
   var clients = Map<Text, TestClient>()

@@ -1,9 +1,12 @@
 // A plan that anyone has been shown stands like any other, even if only a read called for it.
 import json { Json }
+import random
 import server/scenarios { power_loss, start }
-import ./helpers { Friends, at, hours, set_clock, with_server }
+import ./helpers { Friends, at, hours, party_json, set_clock, with_server }
 
 with scenarios
+
+const names: List<Text> = ["ann", "bo", "cy", "di", "ed"]
 
 data Booked is Json { game: Text, players: List<Text>, starts: Text, ends: Text }
 
@@ -16,7 +19,7 @@ fn clock(minutes: Int) -> Text { "{19 + minutes / 60}:{(minutes % 60).zero_pad(2
 
 // Cy and Di are booked for 19:00, and won't start.
 fn with_a_missed_match() -> Friends {
-  friends = Friends(["ann", "bo", "cy", "di", "ed"])
+  friends = Friends(names)
   friends.add_free_game("raid", [2, 4], 60)
   friends.add_free_game("duel", [2], 45)
   friends.enter("ann", hours("19:20", "20:30"))
@@ -49,5 +52,63 @@ test "a plan that one friend was shown is there for another after a restart" {
     start([])
     set_clock(shown[0].starts[11..16])
     expect plan_shown_to(friends, "ed") == shown
+  })
+}
+
+// ## Any evening
+
+const games: List<Text> = ["raid", "duel"]
+
+fn enter_random_evening(edit rng: random.Rng, friends: Friends) {
+  for game in games {
+    friends.add_free_game(game, [2, 2 + rng.below(3)], 15 * (1 + rng.below(4)))
+  }
+
+  for name in names {
+    (from, listed) = (10 * rng.below(4), games.filter(_ => rng.below(3) == 0))
+    friends.enter(name, hours(clock(from), clock(from + 60 + 10 * rng.below(20)), listed))
+  }
+}
+
+// When each match under way is expected to end.
+fn ends_shown(friends: Friends) -> List<Text> {
+  json.decode<List<Booked>>(friends.shown_to("ann").json_at("playing")).map(it => it.ends)
+}
+
+test "whoever reads a plan and whenever, it only goes if a match is missed or overruns" (
+  seed: u32,
+) {
+  set_time_limit(120s)
+  var rng = random.new(seed)
+  with_server(() => {
+    friends = Friends(names)
+    enter_random_evening(edit rng, friends)
+    var now = 0
+    set_clock(clock(now))
+
+    // In half of the evenings a match begins, and nobody ever reports its end.
+    if rng.below(2) == 0 and plan_shown_to(friends, "ann").first() is some(first) {
+      set_clock(first.starts[11..16])
+      party = party_json(first.game, first.players)
+      expect friends.clients[first.players[0]].post("{friends.tonight}/matches", party).status()
+        == 201
+      now = 40
+      set_clock(clock(now))
+    }
+
+    var shown = plan_shown_to(friends, "ann"), ends = ends_shown(friends)
+    while now < 240 {
+      now += rng.below(8)
+      set_clock(clock(now))
+      if rng.below(30) == 0 {
+        power_loss()
+        start([])
+      }
+
+      (plan, ends_now) = (plan_shown_to(friends, names[rng.below(names.size)]), ends_shown(friends))
+      if ends_now == ends and shown.all(it => it.starts >= at(clock(now))) { expect plan == shown }
+
+      (shown, ends) = (plan, ends_now)
+    }
   })
 }
