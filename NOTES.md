@@ -17,6 +17,7 @@
 11. I'm never booked, or counted as sitting out, while I'm missing.
 12. Nobody else can take me out of a match that goes on, short of removing me from the group.
 13. Leaving a match never changes anyone's hours, wishes or break.
+14. A plan that we've been shown doesn't change while nothing happens and nothing falls due.
 
 ## Other rules
 **Planning**
@@ -33,6 +34,7 @@
 - Where campaigns compete for a player, the one that more regulars asked for comes first. But they're put in another order if that fits in another session or regular, and costs none of them a session or a player. With over five campaigns, not every order is tried.
 - A regular's permission lasts until a time that they choose, or until they take it back. The whole session has to be planned to end by then.
 - A plan stands while matches start and end as booked, and its seats and turns are still fair. A match that's under way is no longer judged. A booking that nobody starts slides later, or is replaced.
+- A read that calls for a new plan saves it before showing it. If it can't, as when the disk is full, it fails as a change would. So `GET /tonight` is logged as a change is, and has no `HEAD`.
 - A plan stops after the round that brings it to 300 matches, says `is_plan_cut_short`, and grows as they're played.
 - If the planner ever proposed a plan that fails its checks, the request would fail, even one to leave the group.
 

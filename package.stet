@@ -8,3 +8,5 @@ limits src/main.stet
   may edit ($DATA or data) including $MORE_DATA
   nobody may use saved_state.Tx.skip_proof
   only src/accounts may use saved_state.Database.background
+  // So that no handler can show a plan that isn't saved.
+  only src/state may use src/schedule.refresh, src/schedule.revise

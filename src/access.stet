@@ -48,6 +48,26 @@ pub fn change_group(
   database.write(request, caller, (state, tx) => state.change_group(edit tx, id, change))
 }
 
+// Shows the caller their group as of the present minute. If that calls for a new plan, it's saved
+// first, so that it stands like any other. A read is never a repeat, whatever its idempotency key.
+pub fn show_group(
+  caller: SignedIn<Text>,
+  request: Request,
+  id: Str,
+  show: pure fn(Group) -> Response,
+) -> Response {
+  now = Clock.now()
+  standing: Response? = database.read(request, state => {
+    var group = state.group_for(caller, id)
+    if schedule.carry_forward(edit group, now) { show(group) } else { none }
+  })
+
+  standing else database.change(caller, (state, tx) => {
+    tx.allow_when_full()
+    state.change_group(edit tx, id, (group, _, _) => show(group))
+  })
+}
+
 fn State.change_group(
   edit self,
   edit tx: Tx,

@@ -7,18 +7,29 @@ import ./group { Booking, Group }
 import ./plan_rules { has_sound_plan }
 import ./planner
 
-// Brings the group and its plan up to the present minute. Every read and every change begins with
-// this, so an overrun is planned around without anything having to run between requests.
+// Brings the group and its plan up to the present minute. Every change begins with this, so an
+// overrun is planned around without anything having to run between requests. The plan that it makes
+// depends on the time, so it has to be saved before anyone is shown it.
 pub fn refresh(edit group: Group, time: Moment) {
   claim has_sound_plan(group) and has_fair_plan(group)
   claim group.as_of == time.round_down(1m)
   claim evening.has_only_aged(old group, group)
 
+  if not carry_forward(edit group, time) { replan(edit group) }
+}
+
+// Brings all but the plan up to the present minute, and returns whether the plan still stands.
+pub fn carry_forward(edit group: Group, time: Moment) -> Bool {
+  claim if result { has_sound_plan(group) and has_fair_plan(group) }
+  claim group.as_of == time.round_down(1m) and group.plan == (old group).plan
+  claim evening.has_only_aged(old group, group)
+
   now = time.round_down(1m)
-  is_overrunning = group.playing.any((_, under_way) => under_way.ends < now)
+  has_an_end_moved =
+    group.playing.any((_, it) => it.expected_end(now) != it.expected_end(group.as_of))
   is_set_back = now < group.as_of
   evening.catch_up(edit group, time)
-  keep_or_replan(edit group, is_as_booked: not is_overrunning and not is_set_back)
+  not has_an_end_moved and not is_set_back and has_good_plan(group)
 }
 
 // Every change ends with this.
@@ -26,17 +37,15 @@ pub fn revise(edit group: Group, before: Group) {
   claim has_sound_plan(group) and has_fair_plan(group)
   claim identical(group, Group { ..old group, plan: group.plan })
 
-  keep_or_replan(edit group, is_as_booked: goes_as_booked(before, group))
+  if not (goes_as_booked(before, group) and has_good_plan(group)) { replan(edit group) }
 }
 
-fn keep_or_replan(edit group: Group, is_as_booked: Bool) {
-  claim has_sound_plan(group) and has_fair_plan(group)
-  claim identical(group, Group { ..old group, plan: group.plan })
+// A booking whose time has passed without its starting makes the plan unsound, and a plan that an
+// earlier version saved may be unfair.
+fn has_good_plan(group: Group) -> Bool {
+  claim result == (has_sound_plan(group) and has_fair_plan(group))
 
-  // A booking whose time has passed without its starting makes the plan unsound, and a plan that
-  // an earlier version saved may be unfair.
-  stands = is_as_booked and plan_rules.is_sound(group) and fairness.is_fair(group)
-  if not stands { replan(edit group) }
+  plan_rules.is_sound(group) and fairness.is_fair(group)
 }
 
 fn replan(edit group: Group) {

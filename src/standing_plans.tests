@@ -1,7 +1,8 @@
 // A plan that anyone has been shown stands like any other, even if only a read called for it.
 import json { Json }
 import random
-import server/scenarios { power_loss, start }
+import tasks
+import server/scenarios { power_loss, set_disk_fault, start }
 import ./helpers { Friends, at, hours, party_json, set_clock, with_server }
 
 with scenarios
@@ -52,6 +53,40 @@ test "a plan that one friend was shown is there for another after a restart" {
     start([])
     set_clock(shown[0].starts[11..16])
     expect plan_shown_to(friends, "ed") == shown
+  })
+}
+
+test "friends who read at once are shown the one plan that's saved" {
+  with_server(() => {
+    friends = with_a_missed_match()
+    set_clock("19:01")
+    plans = simulate(only: [], () => tasks.map_index(3, i => plan_shown_to(friends, names[i])))
+    set_clock("19:05")
+    expect plans.all(plan => plan == plan_shown_to(friends, "ed"))
+  })
+}
+
+test "a read only needs the disk for a new plan, which isn't shown unless it's saved" {
+  with_server(() => {
+    friends = with_a_missed_match()
+    set_clock("19:00")
+    set_disk_fault(:full)
+    expect friends.shown_to("ann").status() == 200
+    set_clock("19:01")
+    expect friends.shown_to("ann").status() == 507
+    set_disk_fault(:ok)
+    expect friends.shown_to("ann").status() == 200
+  })
+}
+
+test "a read isn't taken for a repeat of one with the same idempotency key" {
+  with_server(() => {
+    friends = with_a_missed_match()
+    ann = friends.clients["ann"].with_header("idempotency-key", "always the same")
+    for now in ["19:01", "19:31"] {
+      set_clock(now)
+      expect ann.get(friends.tonight).text_at("now") == at(now)
+    }
   })
 }
 

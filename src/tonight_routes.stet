@@ -4,12 +4,11 @@ import server/http { Created, Reply, Request, Response, SignedIn }
 import server/verbs { Verbs }
 import ./evening
 import ./group { Break, Hours, Name, Party, Players }
-import ./schedule
-import ./state { change_group, database }
-import ./tonight_view { TonightView }
+import ./state { change_group, show_group }
+import ./tonight_view
 
 pub fn add_routes(edit router: http.Router<Text>) {
-  router.read("GET /groups/:id/tonight", show)
+  router.write("GET /groups/:id/tonight", show)  // It may save a new plan.
   router.write("PUT /groups/:id/tonight/my-hours", set_hours)
   router.write("DELETE /groups/:id/tonight/my-hours", clear_hours)
   router.write("PUT /groups/:id/tonight/my-break", set_break)
@@ -22,13 +21,8 @@ pub fn add_routes(edit router: http.Router<Text>) {
   router.write("DELETE /groups/:id/tonight/matches/:match_id/me", leave_match)
 }
 
-fn show(caller: SignedIn<Text>, request: Request, id: Str) -> TonightView {
-  now = Clock.now()
-  database.read(request, state => {
-    var group = state.group_for(caller, id)
-    schedule.refresh(edit group, now)
-    tonight_view.of(group)
-  })
+fn show(caller: SignedIn<Text>, request: Request, id: Str) -> Response {
+  show_group(caller, request, id, group => http.json_of(200, tonight_view.of(group)))
 }
 
 data HoursForm is Json {
