@@ -14,6 +14,9 @@ const overrun_guess = 5m
 pub fn Booking.expected_end(self, now: Moment) -> Moment {
   claim result >= now and result >= @ends
   claim if now <= @ends { result == @ends }
+  claim result <= @ends + 3h
+  claim if @ends < now and result != @ends + 3h { result - now == max(now - @ends, 5m) }
+  claim if @ends < now { result - now <= max(now - @ends, 5m) }
 
   if now <= @ends { @ends } else { now + overrun_guess }
 }

@@ -132,9 +132,16 @@ fn planned_from(take group: Group, begins: Moment) -> Group {
 
 // ## The model
 
+// One that's overdue needs as many minutes more, and at least five, but is over after three hours.
+fn guessed_end(under_way: Booking, now: Moment) -> Moment {
+  overdue = (now - under_way.ends) / 1m
+  if overdue <= 0 { return under_way.ends }
+  under_way.ends + 1m * min(overdue + max(overdue, 5), 180)
+}
+
 // The matches under way, as they're expected to end, and then the plan.
 fn matches_ahead(group: Group) -> List<Booking> {
-  group.playing.map((_, it) => Booking { ..it, ends: it.expected_end(group.as_of) }) + group.plan
+  group.playing.map((_, it) => Booking { ..it, ends: guessed_end(it, group.as_of) }) + group.plan
 }
 
 fn is_busy(matches: [Booking], name: Name, time: Moment) -> Bool {
@@ -446,6 +453,26 @@ test "so is every plan of an evening in which friends leave matches early" (seed
   play_out(edit rng, plain, 30, has_leavers: true)
   favorite = group_with_a_favorite(edit rng)
   play_out(edit rng, with_absences(edit rng, favorite), 30, has_absences: true, has_leavers: true)
+}
+
+test "so is every plan around a match that nobody finishes, which goes by the guess" (seed: u32) {
+  set_time_limit(120s)
+  var rng = random.new(seed)
+  var group = group_with_a_favorite(edit rng)
+  for _, edit hours in group.hours { hours.hard_stop += 2h }
+  group = planned_from(group, minute(0))
+  silent = copy (group.plan.first() else return)
+  pass_time(edit group, silent.starts)
+  _ = evening.start(edit group, silent.party.players[0], "silent", silent.party)
+  while group.playing.has("silent") {
+    for next in group.plan.filter(it => booking_rules.compete(it.party, silent.party)) {
+      expect next.starts >= guessed_end(silent, group.as_of)
+    }
+
+    expect has_fair_seats(group) and loses_no_turn(group)
+    expect leaves_no_gap(group) and misses_no_session(group)
+    pass_time(edit group, group.as_of + 1m * (1 + rng.below(30)))
+  }
 }
 
 test "last night's sessions only keep a campaign out of the plan for 12 hours" (seed: u32) {
