@@ -1,7 +1,7 @@
 # Notes
 
 ## Open questions about the spec
-- May I leave a match if the others couldn't have started it without me? The ticket for leaving early says that they play on, but doesn't name rules 1 and 2, so those win. Leaving is 409 `wrong_size` if the game doesn't allow the number who'd stay, as in a duel, and 409 `no_access` if I have the party's only copy. I can still finish the match for everyone. If those rules should only bind a match as it starts, both refusals can go.
+None.
 
 ## Rules that must always hold
 1. My party has a number of players that the game allows.
