@@ -51,7 +51,7 @@ None.
 **Matches**
 - Any player in a party can start its match, booked or not, if it follows rules 1 to 5, rule 10 and everyone's `nothing_else`. The others aren't asked, and it ends their wait for a seat. Its players or the host report its end.
 - A match that's under way may run past a hard stop. The service records the overrun, names the players who are kept late, and books them nothing more.
-- A match that's past its end with no word is taken to need five more minutes, and after three hours to be over. Until then, whoever is online without a match is sitting out.
+- A match that's past its end with no word is taken to need as many more minutes as it's overdue, and at least five, but is over three hours after its end. A reported end starts that count afresh. Until it's over, whoever is online without a match is sitting out.
 - A match that's finished in the minute that it began leaves no record.
 - A player can leave a match that's under way, and is then like anyone else without one. The others play on, and the match keeps its id, start and end. If its last player leaves, that finishes it.
 - Leaving is refused with the first that applies: 404 if no match under way has that id, `not_in_party` even for the host, `is_session` for a campaign's session, even one with a single player, and then `wrong_size` or `no_access` if it would make those who stay break rule 1 or rule 2. A rule that the party already breaks, as when its game has been edited or removed or a player has left the group, holds nobody back.

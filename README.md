@@ -56,6 +56,8 @@ These are under `/groups/:id`, which is 404 to outsiders. A name has up to 32 of
 | `POST /tonight/matches/:id/finish` | | Ends the match now |
 | `DELETE /tonight/matches/:id/me` | | Takes you out of an ordinary match, if the others can play on without you |
 
+If a match runs past its end with no word, its `ends` is a guess: as many more minutes as it's overdue, and at least five, up to the three hours after which it's taken to be over. `kept_late` and the plan go by that guess. The cure is to report its end, or to finish it.
+
 NOTES.md has the finer rules and the limits.
 
 ## What's proved and what's tested

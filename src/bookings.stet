@@ -7,18 +7,22 @@ pub data Party { game: Name, campaign: Name? = none, players: List<Name> }
 // It takes the time from `starts` up to `ends`, so another may start just as it ends.
 pub data Booking { party: Party, starts: Moment, ends: Moment }
 
-// A match that has overrun, and hasn't said by how much, is taken to need this much longer.
-const overrun_guess = 5m
+// A match that has overrun for this long, with no word from its players, is taken to be over.
+pub const longest_silence = 3h
 
-// When the players of a match that's under way are expected to be free again.
+const shortest_guess = 5m
+
+// When the players of a match that's under way are expected to be free again. If it's overdue, the
+// guess is that it needs as long again, so that the others soon stop waiting for it.
 pub fn Booking.expected_end(self, now: Moment) -> Moment {
-  claim result >= now and result >= @ends
+  claim @ends <= result <= @ends + 3h
+  claim if now <= @ends + 3h { result >= now }
   claim if now <= @ends { result == @ends }
-  claim result <= @ends + 3h
   claim if @ends < now and result != @ends + 3h { result - now == max(now - @ends, 5m) }
   claim if @ends < now { result - now <= max(now - @ends, 5m) }
 
-  if now <= @ends { @ends } else { now + overrun_guess }
+  if now <= @ends { return @ends }
+  min(now + max(now - @ends, shortest_guess), @ends + longest_silence)
 }
 
 fn Group.drop_from_matches(edit self, name: Name) {

@@ -1,11 +1,8 @@
 // The evening as it happens: matches start, overrun and finish, and time passes.
 import error
 import ./booking_rules
-import ./group { Booking, Break, Group, Name, Party }
+import ./group { Booking, Break, Group, Name, Party, longest_silence }
 import ./sitting_out
-
-// A match that has overrun for this long, with no word from its players, is taken to be over.
-const longest_silence = 3h
 
 // Hours and matches that ended this long ago are forgotten. It can't be less than `session_gap`.
 const memory = 12h

@@ -28,7 +28,7 @@ test "a player sits out while they're online and others play, until their own ma
 test "a match that has overrun counts until it's expected to end" {
   var group = Group { ..group_of(["ann", "bo"], 0, 120), as_of: minute(0) }
   group.playing["m"] = chess(["ann"], -40, -10)
-  expect forecast(group, "bo", 120) == (5, 5)
+  expect forecast(group, "bo", 120) == (10, 10)
 }
 
 test "only what's sat out before Thursday begins is halved" {

@@ -25,8 +25,8 @@ test "a plan is refused if any booking breaks a rule, is in the past, or overlap
 
 test "a plan waits for a match that's under way, even once it has overrun" {
   expect not passes(0, [chess(["ann"], 29)])
-  expect not passes(40, [chess(["ann"], 44)])
-  expect passes(40, [chess(["ann"], 45)])
+  expect not passes(40, [chess(["ann"], 49)])
+  expect passes(40, [chess(["ann"], 50)])
 }
 
 // Ann has asked for their campaign, and either of its regulars may go on without the other.
@@ -78,10 +78,10 @@ test "a campaign's next night begins 12 hours after its last session ends" {
   expect is_sound(Group { ..group, played: [saga(["bo"], 30 - 720)] })
   expect not is_sound(Group { ..group, played: [saga(["bo"], 31 - 720)] })
 
-  // This one has overrun, so it's expected to end at minute 5.
+  // This one has overrun, so it's expected to end at minute 30.
   group.playing["m"] = saga(["bo"], -60)
   group.hours["ann"].hard_stop = minute(900)
   group.set_permission("bo", "saga", minute(900))
-  expect is_sound(Group { ..group, plan: [saga(["ann"], 725)] })
-  expect not is_sound(Group { ..group, plan: [saga(["ann"], 724)] })
+  expect is_sound(Group { ..group, plan: [saga(["ann"], 750)] })
+  expect not is_sound(Group { ..group, plan: [saga(["ann"], 749)] })
 }

@@ -86,7 +86,7 @@ test "an overrun replans the evening, and the fifth friend plays next" {
     // It runs on without a word, until there's only time for one more.
     set_clock("20:10")
     silent = ann.get(tonight)
-    expect silent.int_at("plan.size") == 1 and silent.text_at("plan.0.starts") == at("20:15")
+    expect silent.int_at("plan.size") == 1 and silent.text_at("plan.0.starts") == at("20:30")
     expect silent.int_at("players.4.minutes_waiting") == 70
   })
 }
