@@ -159,6 +159,42 @@ test "that order doesn't depend on anyone's leaving just as the first session en
   expect plan(group) == ["0 saga: ann cy", "60 epic: ann bo"]
 }
 
+// Ann is in three campaigns, and has time for alpha and one of the others. Four ask for alpha, and
+// three for beta.
+fn with_three_campaigns(asking_for_gamma: [Name]) -> Group {
+  var group = group_of(["ann", "bo", "cy", "di"], 0, 180)
+  for name in ["ed", "flo"] { add_player(edit group, name, 60, 180) }
+  for name in ["gus", "hal", "ivy"] { add_player(edit group, name, 0, 120) }
+  add_game(edit group, "quest", [2, 3, 4], 60)
+  group.games["quest"].campaigns_only = true
+  add_campaign(edit group, "alpha", "quest", 60, ["ann", "bo", "cy", "di"])
+  add_campaign(edit group, "beta", "quest", 120, ["ann", "ed", "flo"])
+  add_campaign(edit group, "gamma", "quest", 120, ["ann", "gus", "hal", "ivy"])
+  for title in ["alpha", "beta"] {
+    for name in copy group.campaigns[title].regulars { group.hours[name].campaigns.push(title) }
+  }
+
+  for name in asking_for_gamma { group.hours[name].campaigns.push("gamma") }
+  group
+}
+
+test "a campaign that one regular asked for doesn't displace one that three asked for" {
+  as_it_was: List<Text> = ["0 alpha: ann bo cy di", "60 beta: ann ed flo"]
+  expect plan(with_three_campaigns([])) == as_it_was
+  expect plan(with_three_campaigns(["gus"])) == as_it_was
+}
+
+test "a campaign that four asked for does" {
+  expect plan(with_three_campaigns(["ann", "gus", "hal", "ivy"]))
+    == ["0 gamma: ann gus hal ivy", "120 alpha: ann bo cy di"]
+}
+
+test "nor does one that fewer asked for cost ours a regular who has given permission" {
+  var group = with_three_campaigns(["gus"])
+  group.set_permission("ann", "beta", minute(180))
+  expect plan(group) == ["0 alpha: ann bo cy di", "60 beta: ann ed flo"]
+}
+
 // ## Turns
 
 const four: List<Name> = ["ann", "bo", "cy", "di"]
