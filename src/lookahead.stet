@@ -11,14 +11,20 @@ const shortlist_size = 10
 
 type Search { work_left: Int = max_work }
 
+// A session may be put off for a better evening, but not to favor a campaign that fewer asked for.
 fn Search.reserve_sessions(edit self, problem: Problem, edit draft: Draft) {
+  var plain = copy draft
+  plain.reserve_greedily(problem, 0)
+  expected = problem.turnouts(plain.reserved)
   for request in 0..problem.requests.size {
     options = draft.sessions(problem, request)
     if options.is_empty() { continue }
     best = @best_of(problem, draft, options.size, (trial, option) => {
       trial.reserved.push(options[option])
       trial.reserve_greedily(problem, request + 1)
+      turnouts = problem.turnouts(trial.reserved)
       trial.open_round(problem)
+      not problem.favors_fewer_askers(turnouts, expected)
     })
 
     draft.reserved.push(options[best else 0])
@@ -31,12 +37,11 @@ fn Search.book_rounds(edit self, problem: Problem, edit draft: Draft) {
   draft.open_round(problem)
   while not draft.is_done and @work_left > 0 {
     options = draft.shortlist(problem)
-    best = @best_of(
-      problem,
-      draft,
-      options.size,
-      (trial, option) => trial.choose(problem, options, option),
-    ) else break
+    best = @best_of(problem, draft, options.size, (trial, option) => {
+      trial.choose(problem, options, option)
+      true
+    }) else break
+
     draft.choose(problem, options, best)
   }
 
@@ -44,23 +49,23 @@ fn Search.book_rounds(edit self, problem: Problem, edit draft: Draft) {
 }
 
 // Returns the option that leads to the best fair evening, and the first of them in a tie. Returns
-// none if the work runs out before one is found.
+// none if the work runs out before one is found. `apply` returns false to rule an option out.
 fn Search.best_of(
   edit self,
   problem: Problem,
   draft: Draft,
   count: Int,
-  apply: fn(edit Draft, Int),
+  apply: fn(edit Draft, Int) -> Bool,
 ) -> Int? {
   if count == 1 { return 0 }
   var best: Int? = none, best_score = Int.min_value()
   for option in 0..count {
     if @work_left <= 0 { break }
     var trial = copy draft
-    apply(edit trial, option)
-    trial.finish(problem)
+    is_allowed = apply(edit trial, option)
+    if is_allowed { trial.finish(problem) }
     @work_left -= trial.work - draft.work
-    if trial.has_let_anyone_down(problem) { continue }
+    if not is_allowed or trial.has_let_anyone_down(problem) { continue }
     score = score_of(problem, draft, trial)
     if score > best_score { (best, best_score) = (option, score) }
   }

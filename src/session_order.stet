@@ -15,7 +15,7 @@ data Attempt {
   at_most: Turnouts,  // No order that begins like this does better.
 }
 
-// The requests stay as they are, unless another order gains something and costs none of them.
+// The requests stay as they are, unless another order improves on theirs.
 fn Draft.ordered_requests(self, problem: Problem) -> List<Request> {
   requests = List.filled_by(problem.requests.size, request => request)
   var best = Attempt { order: requests, reserved: [], at_most: requests.map(_ => 0) }
@@ -26,17 +26,13 @@ fn Draft.ordered_requests(self, problem: Problem) -> List<Request> {
   var trial = copy self, work = 0
   while work < max_ordering_work {
     Attempt { order, reserved, at_most } = pending.pop() else break
-    if not improves_on(at_most, best.at_most) { continue }
+    if not problem.improves_on(at_most, best.at_most) { continue }
     trial.reserved = reserved
     left = requests.filter(request => not order.has(request))
     work += left.sum(request => problem.work_to_place(request))
     next = left.filter_map(request => copy trial.sessions(problem, request).first())
-    sessions = reserved + next
-    turnouts = requests.map(request => {
-      sessions.first_where(slot => slot.request == request)?.crew.count_ones() else 0
-    })
-
-    if next.is_empty() and improves_on(turnouts, best.at_most) {
+    turnouts = problem.turnouts(reserved + next)
+    if next.is_empty() and problem.improves_on(turnouts, best.at_most) {
       best = Attempt { order: order + left, reserved, at_most: turnouts }
     }
 
@@ -53,6 +49,33 @@ fn Draft.ordered_requests(self, problem: Problem) -> List<Request> {
   best.order.map(request => copy problem.requests[request])
 }
 
-fn improves_on(one: Turnouts, other: Turnouts) -> Bool {
-  one != other and every request in 0..one.size { one[request] >= other[request] }
+fn Problem.turnouts(self, sessions: [Slot]) -> Turnouts {
+  List.filled_by(@requests.size, request => {
+    sessions.first_where(slot => slot.request == request)?.crew.count_ones() else 0
+  })
+}
+
+// Whether it gains a regular at no cost to any campaign, or a session at no cost to those that as
+// many or more asked for.
+fn Problem.improves_on(self, one: Turnouts, other: Turnouts) -> Bool {
+  loser = @most_askers_behind(one, other) else return one != other
+  any request in 0..one.size {
+    other[request] == 0 and one[request] > 0 and @requests[request].askers() > loser
+  }
+}
+
+// Whether it costs a campaign something, and only gains for those that fewer asked for.
+fn Problem.favors_fewer_askers(self, one: Turnouts, other: Turnouts) -> Bool {
+  loser = @most_askers_behind(one, other) else return false
+  not (@most_askers_behind(other, one) is some(gainer) and gainer >= loser)
+}
+
+// The most who asked for any campaign that does worse in one than in the other.
+fn Problem.most_askers_behind(self, one: Turnouts, other: Turnouts) -> Int? {
+  var most: Int? = none
+  for index, request in @requests {
+    if one[index] < other[index] { most = max(most else 0, request.askers()) }
+  }
+
+  most
 }

@@ -17,6 +17,8 @@ data Request {
   not_before: Int,  // when its last session stops being tonight's
 }
 
+fn Request.askers(self) -> Int { @keen.count_ones() }
+
 // Those that the most regulars have asked for come first. A campaign gets one session a night.
 fn Problem.requests_in(self, group: Group) -> List<Request> {
   begun =
@@ -42,7 +44,7 @@ fn Problem.requests_in(self, group: Group) -> List<Request> {
     requests.push(Request { name, offer, minutes: campaign.minutes, regulars, keen, not_before })
   }
 
-  requests.sort_by(request => -request.keen.count_ones())
+  requests.sort_by(request => -request.askers())
   requests
 }
 
