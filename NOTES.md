@@ -1,7 +1,7 @@
 # Notes
 
 ## Open questions about the spec
-None.
+- Which gives way when rule 15 would take too long to work out? For now, rule 15 does, since otherwise requests would be refused. It takes many regulars who are in several campaigns and have given permission, so that there are very many ways to share them out. In random evenings that were built that way, a session was missed in about one in a thousand with 24 players, and in none with up to 10.
 
 ## Rules that must always hold
 1. My party has a number of players that the game allows.
@@ -18,6 +18,7 @@ None.
 12. Nobody else can take me out of a match that goes on, short of removing me from the group.
 13. Leaving a match never changes anyone's hours, wishes or break.
 14. A plan that we've been shown doesn't change while nothing happens and nothing falls due.
+15. With up to five campaigns, ours isn't left out for one that fewer regulars asked for, if it could be booked at no cost to those that as many or more asked for.
 
 ## Other rules
 **Planning**
@@ -31,7 +32,7 @@ None.
 - A player may be booked for any game that they have access to, unless they say `nothing_else`.
 - Each game says what access to it takes: a copy for every player, one copy in the party, or nothing.
 - A campaign is booked ahead of ordinary matches, if one of the session's players asked for it and its last session will have been over for 12 hours. It has no guests, and waits for a regular who has given permission but can make it later.
-- Where campaigns compete for a player, the one that more regulars asked for comes first. But they're put in another order if that fits in another session or regular, and costs none of them a session or a player. With over five campaigns, not every order is tried.
+- Where campaigns compete for a player, the one that more regulars asked for comes first. But they're put in another order if that fits in another session or regular, and costs none of them a session or a player. One that's left out only has to spare those that as many or more asked for, and a cost is then a session, or having fewer players in it. With over five campaigns, not every order is tried.
 - A regular's permission lasts until a time that they choose, or until they take it back. The whole session has to be planned to end by then.
 - A plan stands while matches start and end as booked, and its seats and turns are still fair. A match that's under way is no longer judged. A booking that nobody starts slides later, or is replaced.
 - A read that calls for a new plan saves it before showing it. If it can't, as when the disk is full, it fails as a change would. So `GET /tonight` is logged as a change is, and has no `HEAD`.

@@ -110,6 +110,7 @@ That an account is in at most 50 groups is checked on every change, and isn't pr
 
 - That the planner's proposals pass the checks, and leave no room for another ordinary match unless they're cut short. Random evenings test that at every size up to 24 players, 100 games and 20 campaigns, with and without breaks and missing players.
 - That if up to five campaigns can all be played with all their regulars, they are. Random evenings are built around such a timetable.
+- That with up to five campaigns, one is only left out if booking it would cost a session or a player to one that as many or more regulars asked for. Random evenings of seven players test that against a model that tries every time and every party. In a large group with many permissions the search can give up first, as NOTES.md says.
 - That no campaign is left out which would fit beside the booked sessions, that the time sat out is counted rightly as matches really start, overrun and end and players come and go, and that a plan stands while the evening goes as booked. Random evenings of six players, who in some leave matches early, test those against a slow model, which also has to agree with the check of fairness.
 - That parties merge for someone whom no one party has room for, which is the rest of rule 8 in NOTES.md. In random evenings with a free game that could seat them, they never wait for three matches' time. If only some can play that game, a merge can fall through, and on rare evenings they get no match at all.
 - When a report, a break or an early arrival is refused, what else ends a report or a break, and who is `kept_late`, by examples.

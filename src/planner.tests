@@ -195,6 +195,24 @@ test "nor does one that fewer asked for cost ours a regular who has given permis
   expect plan(group) == ["0 alpha: ann bo cy di", "60 beta: ann ed flo"]
 }
 
+test "ours goes on without a regular who permits it, before it's left out for such a one" {
+  var group = group_of(["ann"], 0, 150)
+  add_player(edit group, "bo", 30, 150)
+  add_player(edit group, "cy", 0, 120)
+  add_player(edit group, "di", 60, 120)
+  for name in ["ed", "flo"] { add_player(edit group, name, 120, 150) }
+  add_game(edit group, "quest", [2, 3], 60)
+  group.games["quest"].campaigns_only = true
+  add_campaign(edit group, "alpha", "quest", 90, ["ann", "bo"])
+  add_campaign(edit group, "beta", "quest", 60, ["ann", "cy", "di"])
+  add_campaign(edit group, "gamma", "quest", 30, ["ann", "ed", "flo"])
+  for name in ["ann", "bo"] { group.hours[name].campaigns.push("alpha") }
+  for name in ["ann", "cy"] { group.hours[name].campaigns.push("beta") }
+  group.hours["ed"].campaigns = ["gamma"]
+  group.set_permission("di", "beta", minute(150))
+  expect plan(group) == ["0 beta: ann cy", "60 alpha: ann bo"]
+}
+
 // ## Turns
 
 const four: List<Name> = ["ann", "bo", "cy", "di"]

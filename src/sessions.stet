@@ -79,6 +79,14 @@ fn Draft.sessions(self, problem: Problem, request: Int) -> List<Slot> {
 
 fn Draft.session_at(self, problem: Problem, index: Int, starts: Int) -> Slot? {
   request = problem.requests[index]
+  (needed, spare) = try @regulars_at(problem, request, starts)
+  crew = try largest_crew(problem.offers[request.offer], request.keen, needed, spare)
+  Slot { offer: request.offer, request: index, crew, starts, ends: starts + request.minutes }
+}
+
+// The regulars that a session at this time would need, and the others who could come, with the best
+// right to a seat first. Returns none if one that it needs can't.
+fn Draft.regulars_at(self, problem: Problem, request: Request, starts: Int) -> (Crew, List<Int>)? {
   ends = starts + request.minutes
   var needed: Crew = 0, spare = List<Int>()
   for regular in request.regulars {
@@ -91,8 +99,7 @@ fn Draft.session_at(self, problem: Problem, index: Int, starts: Int) -> Slot? {
   }
 
   spare.sort_with((one, other) => @statuses[one].sat_out.outranks(@statuses[other].sat_out))
-  crew = try largest_crew(problem.offers[request.offer], request.keen, needed, spare)
-  Slot { offer: request.offer, request: index, crew, starts, ends }
+  (needed, spare)
 }
 
 // Adds as many spare regulars as the game has room for. The party has to have someone who can
