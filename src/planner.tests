@@ -38,6 +38,53 @@ test "whoever sat out last time plays first" {
   expect plan(group) == ["0 heist: ann cy di ed"]
 }
 
+// There's time for six heists, but Ed only has time for the first.
+fn with_a_short_evening(order_of_entry: [Name]) -> Group {
+  var group = group_of(order_of_entry, 0, 180)
+  group.hours["ed"].hard_stop = minute(50)
+  add_game(edit group, "heist", [4], 30)
+  group
+}
+
+test "the friend with the shortest evening plays first, whenever he entered his hours" {
+  var group = with_a_short_evening(each(five, five.reversed()))
+  if each(false, true) {
+    for _, edit hours in group.hours { hours.games = ["heist"] }
+  }
+
+  lines = plan(group)
+  expect lines.size == 6 and lines[0].words().has("ed")
+}
+
+test "he does so even if he owns another game, unless he could play that meanwhile" {
+  var group = with_a_short_evening(five)
+  add_game(edit group, "duel", [2], 30, :own_copy, ["ed", "flo"])
+  expect plan(group)[0].words().has("ed")
+  add_player(edit group, "flo", each(0, 5), 35)
+  group.hours["flo"].games = ["duel"]
+  group.hours["flo"].nothing_else = true
+  expect plan(group).has("0 heist: ann bo cy di") and count_with(plan(group), "duel:") == 1
+}
+
+test "time sat out and favorites still come before a short evening" {
+  var waited = with_a_short_evening(five), keen = with_a_short_evening(five)
+  for name in four {
+    waited.players[name].sat_out = SatOut { recently: 1 }
+    keen.hours[name].games = ["heist"]
+  }
+
+  expect plan(waited)[0] == "0 heist: ann bo cy di" and plan(keen)[0] == "0 heist: ann bo cy di"
+}
+
+test "a session's last seat goes to the regular with the earlier hard stop" {
+  var group = with_a_short_evening(five)
+  add_campaign(edit group, "saga", "heist", 30, five)
+  group.games["heist"].campaigns_only = true
+  group.hours["ann"].campaigns = ["saga"]
+  for name in five { group.set_permission(name, "saga", minute(180)) }
+  expect plan(group) == ["0 saga: ann bo cy ed"]
+}
+
 test "the only owner of a shared game keeps their seat" {
   var group = group_of(["ann", "bo", "cy"], 0, 60)
   add_game(edit group, "quiz", [2], 30, :one_copy, ["cy"])
