@@ -261,6 +261,42 @@ fn loses_no_turn(group: Group) -> Bool {
   true
 }
 
+// A favorite is 2, and any other game that they list is 1.
+fn keenness(group: Group, name: Name, game: Name) -> Int {
+  listed = group.hours[name].games
+  if listed.first() == game { 2 } else if listed.has(game) { 1 } else { 0 }
+}
+
+fn would_play(group: Group, name: Name, game: Name) -> Bool {
+  (group.games[game].access != :own_copy or group.games[game].owners.has(name))
+    and (group.hours[name].games.has(game) or not group.hours[name].nothing_else)
+}
+
+// Nobody watches a match for want of a seat that went to a friend who can stay later, and who has
+// sat out no longer, likes the game no better and has as many others to turn to.
+fn loses_no_toss_up(group: Group) -> Bool {
+  matches = matches_ahead(group)
+  for booking in group.plan.filter(it => it.party.campaign is none) {
+    Booking { party, starts, ends } = booking
+    for name in names {
+      if matches.any(it => plays_during(it, name, starts, ends)) { continue }
+      right = sat_out_by(group, matches, name, starts)
+      for seat, holder in party.players {
+        var instead = copy booking
+        instead.party.players[seat] = name
+        is_lost = is_possible(group, instead)
+          and group.hours[name].hard_stop < group.hours[holder].hard_stop
+          and right == sat_out_by(group, matches, holder, starts)
+          and keenness(group, name, party.game) >= keenness(group, holder, party.game)
+          and games.all(it => would_play(group, holder, it) or not would_play(group, name, it))
+        if is_lost { return false }
+      }
+    }
+  }
+
+  true
+}
+
 // When anyone arrives, ends a break or finishes a match. A match that fits anywhere fits at one of
 // these.
 fn openings(group: Group, matches: [Booking]) -> List<Moment> {
@@ -496,6 +532,42 @@ test "a favorite that only some own costs nobody their turn" (seed: u32) {
   for _ in 0..10 {
     group = group_with_a_favorite(edit rng)
     play_out(edit rng, group, 10)
+  }
+}
+
+// Nobody has sat out yet, and no two have the same hard stop.
+fn group_with_many_ties(edit rng: random.Rng) -> Group {
+  var group = if rng.below(2) == 0 {
+    random_group(edit rng)
+  } else {
+    group_with_a_favorite(edit rng)
+  }
+
+  for i, name in some_of(edit rng, names, 100) {
+    group.players[name].sat_out = SatOut {}
+    group.hours[name].hard_stop += 1m * i
+  }
+
+  group
+}
+
+test "a seat that's a toss-up goes to the earlier hard stop" (seed: u32) {
+  set_time_limit(120s)
+  var rng = random.new(seed)
+  for _ in 0..20 {
+    expect loses_no_toss_up(planned_from(group_with_many_ties(edit rng), minute(0)))
+  }
+}
+
+test "if no two have the same hard stop, the order of entry changes nothing" (seed: u32) {
+  set_time_limit(120s)
+  var rng = random.new(seed)
+  for _ in 0..20 {
+    group = group_with_many_ties(edit rng)
+    var shuffled = Group { ..copy group, hours: Map() }
+    for name in some_of(edit rng, names, 100) { shuffled.hours[name] = group.hours[name] }
+    for _, edit campaign in shuffled.campaigns { rng.shuffle(edit campaign.regulars) }
+    expect planned_from(shuffled, minute(0)).plan == planned_from(group, minute(0)).plan
   }
 }
 
