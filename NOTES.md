@@ -24,6 +24,7 @@
 **Planning**
 - Time is kept in whole minutes. A match's `minutes` include any pause before the next.
 - A seat goes to whoever has sat out longest since their last match, and then to whoever has sat out most in all. Someone who's due at a campaign session before the match would end can't take it.
+- Of two with the same right to a seat, it goes to the one who likes the game better, then to the earlier hard stop, and only then by the order in which they entered their hours. But one who could play another game before the match ends, which the other can't, may be left for that. A session's spare seats go in the same way, but for the liking.
 - Someone who has a better right to a seat than a player of a planned ordinary match, at its start, isn't left idle for all of it if any one game could then seat them in that player's place, or with the whole party as one party or two. That game may have any length, but has to respect party sizes, access, hours, `nothing_else`, `campaigns_only` and the sessions that are booked for those players.
 - If it takes players from several parties to seat someone, they merge. That's done once that player has sat out for as long as a match that's about to start, and longer than anyone who's starting one. Those who are needed then start nothing that would be in the way. It's put off if friends would wait for nothing, or if rule 6 would give one of them a seat meanwhile. So rule 6 wins over rule 8, on rare evenings to the end.
 - Where that leaves a choice, favorites are weighed against seats, and can win. Even if another game could seat five, four may play their favorite when the fifth has no better right to a seat, or gets another match before theirs ends. So friends who all own a game take turns at it.

@@ -91,10 +91,13 @@ fn Draft.step(edit self, problem: Problem, move: Move) {
     :add(slot) => @add_party(slot)
     :settle => if not @hand_over_a_seat(problem)
         and not @change_a_game(problem)
+        and not @settle_a_toss_up(problem)
         and not @merge_parties(problem) {
       @close_round(problem)
     }
-    :defer => if not @hand_over_a_seat(problem) and not @merge_parties(problem) {
+    :defer => if not @hand_over_a_seat(problem)
+        and not @settle_a_toss_up(problem)
+        and not @merge_parties(problem) {
       @defer_turns(problem)
       @close_round(problem)
     }
@@ -207,13 +210,17 @@ fn Draft.hand_over_a_seat(edit self, problem: Problem) -> Bool {
     if includes(@seated, player) { continue }
     (party, holder) = @weakest_seat_for(problem, player) else continue
     if not status.sat_out.outranks(@statuses[holder].sat_out) { continue }
-    exchange = crew_of(player) | crew_of(holder)
-    @round[party].crew ^= exchange
-    @seated ^= exchange
+    @swap_seats(party, player, holder)
     return true
   }
 
   false
+}
+
+fn Draft.swap_seats(edit self, party: Int, player: Int, holder: Int) {
+  exchange = crew_of(player) | crew_of(holder)
+  @round[party].crew ^= exchange
+  @seated ^= exchange
 }
 
 // Of the seats that this player could take, the one whose holder has the least right to it.

@@ -44,7 +44,7 @@ fn Draft.overdue_players(self) -> List<Int> {
 fn Draft.needed_merge(edit self, problem: Problem) -> Merge? {
   overdue = @overdue_players()
   if overdue.is_empty() { return none }
-  openings = @openings(problem, overdue)
+  openings = @openings(problem, problem.offers_for(overdue))
   for player in overdue {
     first = openings.first_where(it => @party_for(problem, player, it) is not none) else continue
     earliest = openings.filter(it => it.starts == first.starts)
@@ -60,12 +60,16 @@ fn Draft.needed_merge(edit self, problem: Problem) -> Merge? {
   none
 }
 
-// Those that any of these players could be in before this round's matches are over, in order.
-fn Draft.openings(edit self, problem: Problem, players: [Int]) -> List<Opening> {
+// The games that any of these players would play.
+fn Problem.offers_for(self, players: [Int]) -> List<Int> {
+  List
+    .filled_by(@offers.size, index => index)
+    .filter(index => players.any(player => includes(@offers[index].willing, player)))
+}
+
+// Those of these games before this round's matches are over, in order.
+fn Draft.openings(edit self, problem: Problem, offers: [Int]) -> List<Opening> {
   over = @round.map(slot => slot.ends).max() else @now
-  offers = List
-    .filled_by(problem.offers.size, index => index)
-    .filter(index => players.any(player => includes(problem.offers[index].willing, player)))
   var found = List<Opening>()
   for starts in @start_times(problem).filter(time => time < over) {
     @work += (offers.size + 4) * problem.attendees.size
@@ -123,7 +127,9 @@ fn Draft.fill_round(edit self, problem: Problem) {
   loop {
     if @best_party(problem) is some(slot) {
       @add_party(slot)
-    } else if not @hand_over_a_seat(problem) and not @change_a_game(problem) {
+    } else if not @hand_over_a_seat(problem)
+        and not @change_a_game(problem)
+        and not @settle_a_toss_up(problem) {
       return
     }
   }

@@ -2,7 +2,7 @@
 // fairness.stet check what it proposes. The same group always gets the same plan.
 //
 // In here a player or a game is its position in the Problem, and a time is minutes from `as_of`.
-part problem, draft, turns, merges, waits, sessions, session_order, timetables, lookahead
+part problem, draft, turns, toss_ups, merges, waits, sessions, session_order, timetables, lookahead
 
 import ./group { Booking, Game, Group, Hours, Name, Party, max_players, session_gap }
 import ./sitting_out { SatOut }

@@ -97,7 +97,7 @@ test "a party splits when a fifth arrives, and merges when one leaves" {
   add_game(edit group, "heist", [4], 30)
   add_game(edit group, "duel", [2, 3], 30)
   expect plan(group)
-    == ["0 heist: ann bo cy di", "30 duel: ann bo cy", "30 duel: di ed", "60 heist: ann bo cy di"]
+    == ["0 heist: ann bo cy di", "30 duel: ann bo ed", "30 duel: cy di", "60 heist: ann bo cy di"]
 }
 
 test "each listed game gets a turn, and then the favorite fills the evening" {

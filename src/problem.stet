@@ -69,8 +69,8 @@ data Offer {
 
 data Problem {
   as_of: Moment,
-  fades_at: Int,  // when the time that each player has sat out next halves
-  attendees: List<Attendee>,
+  fades_at: Int,              // when the time that each player has sat out next halves
+  attendees: List<Attendee>,  // by hard stop and then as they entered their hours, for any ties
   offers: List<Offer> = [],
   requests: List<Request> = [],
 }
@@ -79,7 +79,8 @@ data Problem {
 data Slot { offer: Int, request: Int? = none, crew: Crew, starts: Int, ends: Int }
 
 fn Problem.of(group: Group) -> Problem {
-  attendees = group.hours.map((name, hours) => Attendee.of(group, name, hours))
+  attendees =
+    group.hours.map((name, hours) => Attendee.of(group, name, hours)).sorted_by(it => it.hard_stop)
   fades_at = (sitting_out.next_fade(group.as_of) - group.as_of) / 1m
   var problem = Problem { as_of: group.as_of, fades_at, attendees }
   for name, game in group.games { problem.offers.push(problem.offer(group, name, game)) }

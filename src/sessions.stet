@@ -31,7 +31,7 @@ fn Problem.requests_in(self, group: Group) -> List<Request> {
     if keen == 0 { continue }
     offer = group.games.position(campaign.game) else panic("a campaign's game can't be removed")
     regulars = campaign.regulars.map(regular => Regular {
-      player: if would_play(group, name, regular) { group.hours.position(regular) } else { none },
+      player: @attendees.find_where(it => it.name == regular and would_play(group, name, regular)),
       excused_until: campaign.permissions.get(regular).map(until => (until - @as_of) / 1m),
     })
 
@@ -98,6 +98,7 @@ fn Draft.regulars_at(self, problem: Problem, request: Request, starts: Int) -> (
     }
   }
 
+  spare.sort()
   spare.sort_with((one, other) => @statuses[one].sat_out.outranks(@statuses[other].sat_out))
   (needed, spare)
 }

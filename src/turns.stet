@@ -44,7 +44,7 @@ fn Draft.owes_a_turn(self) -> Bool { @statuses.any(status => status.due_by is no
 // One for each party, player and game that has any.
 fn Draft.regroupings(self, problem: Problem) -> List<Regrouping> {
   var found = List<Regrouping>()
-  challenges = @challenges()
+  challenges = @challenges(problem)
   if challenges.is_empty() { return found }
   rooms = @rooms()
   for index, offer in problem.offers {
@@ -64,10 +64,10 @@ fn Draft.regroupings(self, problem: Problem) -> List<Regrouping> {
 // A player who's left out, and those in a party with less right to a seat, the least first.
 data Challenge { party: Int, player: Int, behind: List<Int> }
 
-fn Draft.challenges(self) -> List<Challenge> {
+fn Draft.challenges(self, problem: Problem) -> List<Challenge> {
   var found = List<Challenge>()
   for party, slot in @round {
-    var members = players_in(slot.crew)
+    var members = players_in(slot.crew).sorted_by(member => -problem.attendees[member].hard_stop)
     members.sort_with((one, other) => @statuses[other].sat_out.outranks(@statuses[one].sat_out))
     for player, status in @statuses {
       if includes(@seated, player) or status.room <= 0 { continue }
