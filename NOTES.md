@@ -1,7 +1,7 @@
 # Notes
 
 ## Open questions about the spec
-- Which gives way when rule 15 would take too long to work out? For now, rule 15 does, since otherwise requests would be refused. It takes many regulars who are in several campaigns and have given permission, so that there are very many ways to share them out. In random evenings that were built that way, a session was missed in about one in a thousand with 24 players, and in none with up to 10.
+- Which gives way, when rule 15 takes too long to work out for rule 16? For now it's rule 15. It takes many regulars who are in several campaigns and have given permission, so that there are very many ways to share them out. In random evenings that were built that way, a session was missed in about one in a thousand with 24 players, and in none with up to 10.
 
 ## Rules that must always hold
 1. My party has a number of players that the game allows.
@@ -19,6 +19,7 @@
 13. Leaving a match never changes anyone's hours, wishes or break.
 14. A plan that we've been shown doesn't change while nothing happens and nothing falls due.
 15. With up to five campaigns, ours isn't left out for one that fewer regulars asked for, if it could be booked at no cost to those that as many or more asked for.
+16. Within the group's limits, no request of mine is refused because our evening is slow to plan.
 
 ## Other rules
 **Planning**
@@ -38,6 +39,7 @@
 - A plan stands while matches start and end as booked, and its seats and turns are still fair. A match that's under way is no longer judged. A booking that nobody starts slides later, or is replaced.
 - A read that calls for a new plan saves it before showing it. If it can't, as when the disk is full, it fails as a change would. So `GET /tonight` is logged as a change is, and has no `HEAD`.
 - A plan stops after the round that brings it to 300 matches, says `is_plan_cut_short`, and grows as they're played.
+- An evening that's hard to plan gets less looking ahead, or none, and follows all the same rules.
 - If the planner ever proposed a plan that fails its checks, the request would fail, even one to leave the group.
 
 **Missing, early or on a break**

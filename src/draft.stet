@@ -13,6 +13,7 @@ data Status {
 data Draft {
   statuses: List<Status>,  // by player
   tried: List<Crew>,       // by offer, those who have played it tonight
+  able: List<Crew> = [],   // by offer, those who could play it in this round, seated or not
   now: Int = 0,
   busy_until: Int = 0,        // when the last match that has started ends
   round: List<Slot> = [],     // the parties that start now, whose seats may still change hands
@@ -58,13 +59,14 @@ fn Draft.new(problem: Problem, group: Group) -> Draft {
 // All that a finished draft books, in order.
 fn Draft.slots(self) -> List<Slot> { @booked + @reserved.sorted_by(slot => slot.starts) }
 
-// Defers the turns that this round owes if that turns out well, and otherwise settles them.
-fn Draft.finish(edit self, problem: Problem) {
+// Defers the turns that this round owes if that turns out well, and otherwise settles them. It's
+// left unfinished if its work reaches the limit.
+fn Draft.finish(edit self, problem: Problem, work_limit: Int = Int.max_value()) {
   var trial = copy self
-  trial.finish_greedily(problem, defers_at: @now)
+  trial.finish_greedily(problem, work_limit, defers_at: @now)
   if trial.has_let_anyone_down(problem) {
     @work = trial.work
-    @finish_greedily(problem, defers_at: none)
+    @finish_greedily(problem, work_limit, defers_at: none)
   } else {
     self = trial
   }
@@ -74,8 +76,8 @@ fn Draft.has_let_anyone_down(self, problem: Problem) -> Bool {
   @owes_a_turn() or @waits.any(wait => @was_for_nothing(problem, wait))
 }
 
-fn Draft.finish_greedily(edit self, problem: Problem, defers_at: Int?) {
-  while not @is_done {
+fn Draft.finish_greedily(edit self, problem: Problem, work_limit: Int, defers_at: Int?) {
+  while not @is_done and @work < work_limit {
     move: Move = match @best_party(problem) {
       some(slot) => :add(slot)
       none => if defers_at == @now { :defer } else { :settle }
@@ -111,25 +113,30 @@ fn Draft.add_party(edit self, slot: Slot) {
   @seated |= slot.crew
 }
 
-fn Draft.can_play(self, player: Int, offer: Offer) -> Bool {
-  includes(offer.willing, player) and @statuses[player].room >= offer.minutes
+// Those who could be in a new party of this round.
+fn Draft.free_for(self, problem: Problem, offer: Int) -> Crew {
+  free = @able[offer] & ~@seated
+  if @held_for is some(slot) and @now + problem.offers[offer].minutes > slot.starts {
+    free & ~slot.crew
+  } else {
+    free
+  }
 }
 
-fn Draft.can_join(self, player: Int, offer: Offer) -> Bool {
-  is_held =
-    @held_for is some(slot) and includes(slot.crew, player) and @now + offer.minutes > slot.starts
-  not includes(@seated, player) and not is_held and @can_play(player, offer)
-}
-
-fn Draft.liking(self, fan: Fan, offer: Int) -> Int {
-  is_new = fan.liking > unlisted_liking and not includes(@tried[offer], fan.player)
-  fan.liking + if is_new { novelty_liking } else { 0 }
+// How much these players would enjoy a minute of it, between them.
+fn Draft.liking(self, problem: Problem, offer: Int, crew: Crew) -> Int {
+  listing = crew & problem.offers[offer].listed_by
+  unlisted_liking * crew.count_ones()
+    + (listed_liking - unlisted_liking) * listing.count_ones()
+    + (favorite_liking - listed_liking) * (crew & problem.offers[offer].favorite_of).count_ones()
+    + novelty_liking * (listing & ~@tried[offer]).count_ones()
 }
 
 // The party that looks best at a glance.
 fn Draft.best_party(edit self, problem: Problem) -> Slot? {
   @work += (problem.offers.size + 4) * (problem.attendees.size + 4)
   choices = @choices(problem)
+  if choices.is_empty() { return none }
   ranking = @ranking(problem, choices)
   choices.max_by(choice => ranking.of(choice))?.slot
 }
@@ -138,9 +145,10 @@ fn Draft.best_party(edit self, problem: Problem) -> Slot? {
 fn Draft.choices(self, problem: Problem) -> List<Choice> {
   var choices = List<Choice>()
   for index, offer in problem.offers {
-    launcher = offer.fans.first_where(
-      fan => includes(offer.launchers, fan.player) and @can_join(fan.player, offer)
-    ) else continue
+    free = @free_for(problem, index)
+    if not offer.has_a_party(free) { continue }
+    launcher = offer.fans.first_where(fan => includes(free & offer.launchers, fan.player))
+      else panic("a party has a launcher")
     slot = Slot {
       offer: index,
       crew: crew_of(launcher.player),
@@ -148,14 +156,14 @@ fn Draft.choices(self, problem: Problem) -> List<Choice> {
       ends: @now + offer.minutes,
     }
 
-    var choice = Choice { slot, size: 1, liking: @liking(launcher, index) }
-    if offer.party_sizes.has(1) { choices.push(choice) }
+    var choice = Choice { slot, size: 1, liking: @liking(problem, index, slot.crew) }
+    if has_size(offer.sizes, 1) { choices.push(choice) }
     for fan in offer.fans {
-      if fan.player == launcher.player or not @can_join(fan.player, offer) { continue }
+      if fan.player == launcher.player or not includes(free, fan.player) { continue }
       choice.slot.crew |= crew_of(fan.player)
       choice.size += 1
-      choice.liking += @liking(fan, index)
-      if offer.party_sizes.has(choice.size) { choices.push(choice) }
+      choice.liking += @liking(problem, index, crew_of(fan.player))
+      if has_size(offer.sizes, choice.size) { choices.push(choice) }
     }
   }
 
@@ -170,28 +178,31 @@ data Ranking {
 }
 
 fn Draft.ranking(self, problem: Problem, choices: [Choice]) -> Ranking {
-  var free: Crew = 0, sizes = List<Int>()
-  for choice in choices { sizes.push_unique(choice.size) }
-  var on_offer = choices.map(choice => choice.slot.offer), first_in_line: Int? = none
-  on_offer.dedup()
+  var free: Crew = 0, sizes: Sizes = 0, first_in_line: Int? = none
+  for choice in choices {
+    free |= @free_for(problem, choice.slot.offer)
+    sizes |= sizes_of(choice.size)
+  }
+
   for player, status in @statuses {
-    if not on_offer.any(offer => @can_join(player, problem.offers[offer])) { continue }
-    free |= crew_of(player)
+    if not includes(free, player) { continue }
     best = if first_in_line is some(other) { @statuses[other].sat_out } else { SatOut {} }
     if status.sat_out.outranks(best) { first_in_line = player }
   }
 
   var seatable = List.filled(free.count_ones() + 1, 0)
   for count in 1..seatable.size {
-    for size in sizes {
-      if size <= count {
+    for size in 1..=count {
+      if has_size(sizes, size) {
         seatable[count] = max(seatable[count], size + seatable[count - size])
       }
     }
   }
 
-  serves_first_in_line =
-    problem.offers.map(offer => first_in_line is some(player) and @can_join(player, offer))
+  serves_first_in_line = List.filled_by(
+    problem.offers.size,
+    offer => first_in_line is some(player) and includes(@free_for(problem, offer), player),
+  )
   Ranking { free: free.count_ones(), seatable, serves_first_in_line }
 }
 
@@ -228,7 +239,7 @@ fn Draft.weakest_seat_for(self, problem: Problem, player: Int) -> (Int, Int)? {
   var weakest: (Int, Int)? = none
   for party, slot in @round {
     offer = problem.offers[slot.offer]
-    if not @can_play(player, offer) { continue }
+    if not includes(@able[slot.offer], player) { continue }
     for fan in reverse offer.fans {
       if not includes(slot.crew, fan.player) { continue }
       if ((slot.crew ^ crew_of(fan.player) ^ crew_of(player)) & offer.launchers) == 0 { continue }
@@ -250,6 +261,8 @@ fn Draft.open_round(edit self, problem: Problem) {
   for slot in @reserved.filter(slot => slot.starts == @now) { @book(slot) }
   @reserved.retain(slot => slot.starts > @now)
   for player in 0..@statuses.size { @statuses[player].room = @room_at(problem, player, @now) }
+  rooms = @rooms()
+  @able = problem.offers.map(offer => offer.able_crew(rooms))
 }
 
 // The longest match that they could start at this time, if nothing more were booked.

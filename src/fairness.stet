@@ -7,7 +7,7 @@ part proofs/fairness
 
 import ./fair_rules
 import ./forecast { Presence, Span, Timeline, minute_of, overlaps_any, span_of }
-import ./group { Booking, Game, Group, Name }
+import ./group { Booking, Game, Group, Name, max_players }
 import ./plan_rules { has_sound_plan }
 import ./sitting_out { SatOut }
 
@@ -22,9 +22,9 @@ pub fn is_fair(group: Group) -> Bool {
   )
 }
 
-// ## What's worked out once for each player
+// ## What's worked out once for each player and game
 
-data Roster { timeline: Timeline, attendees: List<Attendee> }
+data Roster { timeline: Timeline, attendees: List<Attendee>, seatings: List<Seating> }
 
 data Attendee {
   presence: Presence,
@@ -43,7 +43,7 @@ fn Roster.of(group: Group) -> Roster {
     group.hours.size,
     player => Attendee.of(group, timeline, group.hours.key_at(player)),
   )
-  Roster { timeline, attendees }
+  Roster { timeline, attendees, seatings: group.games.map((_, game) => Seating.of(game)) }
 }
 
 fn Attendee.of(group: Group, timeline: Timeline, name: Name) -> Attendee {
@@ -74,6 +74,23 @@ fn sessions_of(group: Group, name: Name) -> List<Span> {
     span_of(group, it)
   })
 }
+
+// By number of players, whether a game could seat them.
+data Seating { as_one_party: List<Bool>, as_two: List<Bool> }
+
+fn Seating.of(game: Game) -> Seating {
+  claim result.describes(game)
+
+  as_one_party = List.filled_by(max_players + 1, size => allows(game, size))
+  as_two = List.filled_by(
+    2 * max_players + 1,
+    size => game.party_sizes.any(half => as_one_party.get(size - half) == true),
+  )
+  Seating { as_one_party, as_two }
+}
+
+fn Seating.fits_one(self, size: Int) -> Bool { @as_one_party.get(size) == true }
+fn Seating.fits_two(self, size: Int) -> Bool { @as_two.get(size) == true }
 
 // ## One match
 
@@ -162,7 +179,9 @@ fn Roster.could_take_a_seat(self, group: Group, challenge: Challenge, index: Int
 
   Challenge { party, player, starts, is_behind, .. } = challenge
   game = group.games.value_at(index)
-  if not @can_play(group, player, index, starts) or not allows(game, party.size) { return false }
+  if not @seatings[index].fits_one(party.size) or not @can_play(group, player, index, starts) {
+    return false
+  }
 
   // If one of the party can't play it, theirs is the only seat that would do.
   var unable: Int? = none
@@ -201,10 +220,10 @@ fn Roster.could_join(self, group: Group, challenge: Challenge, index: Int) -> Bo
   )
 
   Challenge { party, player, starts, .. } = challenge
-  if not @can_play(group, player, index, starts) { return false }
   (game, size) = (group.games.value_at(index), party.size + 1)
-  fits_one = allows(game, size)
-  if not fits_one and not game.party_sizes.any(half => allows(game, size - half)) { return false }
+  fits_one = @seatings[index].fits_one(size)
+  if not fits_one and not @seatings[index].fits_two(size) { return false }
+  if not @can_play(group, player, index, starts) { return false }
   party.all(holder => @can_play(group, holder, index, starts))
     and has_copies(game, @copies(group, challenge, index), if fits_one { 1 } else { 2 })
 }

@@ -4,7 +4,8 @@
 part of planner
 
 // Looking ahead stops after this much work, counted as one for each player and game that's looked
-// at, and the rest is planned greedily. Other groups' changes wait while a plan is made.
+// at, and the rest is planned greedily. A trial that takes this much by itself is given up, so the
+// hardest evening is only played out once. Other groups' changes wait while a plan is made.
 const max_work = 1_500_000
 
 const shortlist_size = 10
@@ -63,9 +64,9 @@ fn Search.best_of(
     if @work_left <= 0 { break }
     var trial = copy draft
     is_allowed = apply(edit trial, option)
-    if is_allowed { trial.finish(problem) }
+    if is_allowed { trial.finish(problem, work_limit: draft.work + max_work) }
     @work_left -= trial.work - draft.work
-    if not is_allowed or trial.has_let_anyone_down(problem) { continue }
+    if not trial.is_done or trial.has_let_anyone_down(problem) { continue }
     score = score_of(problem, draft, trial)
     if score > best_score { (best, best_score) = (option, score) }
   }
@@ -74,7 +75,7 @@ fn Search.best_of(
 }
 
 // The parties that look best, then some of other sizes and lengths, and last no party at all.
-fn Draft.shortlist(self, problem: Problem) -> List<Move> {
+fn Draft.shortlist(edit self, problem: Problem) -> List<Move> {
   var choices = @choices(problem)
   ranking = @ranking(problem, choices)
   choices.sort_with((one, other) => ranking.of(one) > ranking.of(other))
@@ -130,10 +131,5 @@ fn impatience(sat_out: SatOut) -> Int {
 }
 
 fn Draft.enjoyment_of(self, problem: Problem, slot: Slot) -> Int {
-  (@liking_of(problem, slot) - party_cost) * (slot.ends - slot.starts)
-}
-
-fn Draft.liking_of(self, problem: Problem, slot: Slot) -> Int {
-  fans = problem.offers[slot.offer].fans
-  fans.sum(fan => if includes(slot.crew, fan.player) { @liking(fan, slot.offer) } else { 0 })
+  (@liking(problem, slot.offer, slot.crew) - party_cost) * (slot.ends - slot.starts)
 }

@@ -19,7 +19,7 @@ import ./tonight_routes
 fn add_routes(edit router: http.Router<Text>) {
   accounts.add_routes(edit router)
 
-  // Any of these may replan twice, which for the largest group takes a quarter of a second.
+  // Any of these may replan twice, which for the hardest evenings takes a third of a second.
   router.with(http.Options { cpu: 1s }, planning => {
     group_routes.add_routes(edit planning)
     game_routes.add_routes(edit planning)

@@ -5,6 +5,10 @@ part of planner
 // The players who could start a game at some time, if this round booked nothing.
 data Opening { starts: Int, offer: Int, able: Crew }
 
+fn Opening.could_seat(self, problem: Problem, player: Int, without: Crew) -> Bool {
+  includes(problem.offers[@offer].could_seat(@able & ~without), player)
+}
+
 // A party for an overdue player. Until it starts, its players begin nothing that would end later.
 data Merge { player: Int, slot: Slot }
 
@@ -46,15 +50,14 @@ fn Draft.needed_merge(edit self, problem: Problem) -> Merge? {
   if overdue.is_empty() { return none }
   openings = @openings(problem, problem.offers_for(overdue))
   for player in overdue {
-    first = openings.first_where(it => @party_for(problem, player, it) is not none) else continue
+    first = openings.first_where(it => it.could_seat(problem, player, without: 0)) else continue
     earliest = openings.filter(it => it.starts == first.starts)
-    needs_this_round = earliest.all(it => {
-      @party_for(problem, player, Opening { ..it, able: it.able & ~@seated }) is none
-    })
-
+    needs_this_round = not earliest.any(it => it.could_seat(problem, player, without: @seated))
     if not needs_this_round { continue }
     parties = earliest.filter_map(it => @party_for(problem, player, it))
-    return parties.max_by(slot => @liking_of(problem, slot)).map(slot => Merge { player, slot })
+    return parties
+      .max_by(slot => @liking(problem, slot.offer, slot.crew))
+      .map(slot => Merge { player, slot })
   }
 
   none
@@ -89,7 +92,7 @@ fn Draft.openings(edit self, problem: Problem, offers: [Int]) -> List<Opening> {
 // since the others would have to be given one while they waited.
 fn Draft.party_for(self, problem: Problem, player: Int, opening: Opening) -> Slot? {
   Opening { starts, offer, able } = opening
-  if not includes(able, player) or not problem.offers[offer].has_a_party(able) { return none }
+  if not opening.could_seat(problem, player, without: 0) { return none }
   var spare = players_in(able)
   spare.sort_by(other => {
     Status { free_at, sat_out, .. } = @statuses[other]
@@ -115,7 +118,7 @@ fn Draft.carry_out(edit self, problem: Problem, merge: Merge) -> Bool {
   }
 
   @held_for = none
-  opening = Opening { starts, offer, able: problem.offers[offer].able_crew(@rooms()) }
+  opening = Opening { starts, offer, able: @able[offer] }
   @add_party(@party_for(problem, merge.player, opening) else return false)
   @fill_round(problem)
   if not includes(@seated, merge.player) { return false }

@@ -16,6 +16,25 @@ fn players_in(crew: Crew) -> List<Int> {
   players
 }
 
+// Its first few players. It has to have that many.
+fn first_of(crew: Crew, count: Int) -> Crew {
+  var rest = crew
+  for _ in 0..count { rest &= rest - 1 }
+  crew ^ rest
+}
+
+// A set of numbers of players, with a bit for each.
+type Sizes = u64
+
+fn sizes_of(size: Int) -> Sizes { u64(1) << size }
+fn has_size(sizes: Sizes, size: Int) -> Bool { (sizes & sizes_of(size)) != 0 }
+
+// The largest of them from `low` to `high`.
+fn largest_size(sizes: Sizes, low: Int, high: Int) -> Int? {
+  within = sizes & (sizes_of(high + 1) - 1)
+  if within < sizes_of(low) { none } else { 63 - within.leading_zeros() }
+}
+
 // How much a player enjoys a minute of a game. One more player counts for more than one player's
 // favorite, but not for more than a whole party's, so it's turns.stet that keeps the seats fair.
 const unlisted_liking = 10
@@ -57,13 +76,18 @@ fn Attendee.online_since(self, time: Int) -> Int {
 
 data Fan { player: Int, liking: Int }
 
-// A game, and who could play an ordinary match of it.
+// A game, and who could play an ordinary match of it. A hard evening asks about each game many
+// thousands of times, so the sets are there to answer without a loop.
 data Offer {
   name: Name,
   minutes: Int,
   party_sizes: List<Int>,
-  fans: List<Fan>,  // those who have access and are willing, in the order that they're seated
-  willing: Crew,    // the same players
+  sizes: Sizes,       // the same sizes
+  pair_sizes: Sizes,  // what two parties could add up to
+  fans: List<Fan>,    // those who have access and are willing, in the order that they're seated
+  willing: Crew,      // the same players
+  listed_by: Crew,
+  favorite_of: Crew,
   launchers: Crew,  // A party needs one of these.
 }
 
@@ -99,17 +123,33 @@ fn Problem.of(group: Group) -> Problem {
 }
 
 fn Problem.offer(self, group: Group, name: Name, game: Game) -> Offer {
-  var fans = List<Fan>(), willing: Crew = 0
+  var fans = List<Fan>(), willing: Crew = 0, listed_by: Crew = 0, favorite_of: Crew = 0
   for player, attendee in @attendees {
     if game.campaigns_only { break }
     if game.access == :own_copy and not game.owners.has(attendee.name) { continue }
-    fans.push(Fan { player, liking: liking_for(group.hours[attendee.name], name) else continue })
+    liking = liking_for(group.hours[attendee.name], name) else continue
+    fans.push(Fan { player, liking })
     willing |= crew_of(player)
+    if liking >= listed_liking { listed_by |= crew_of(player) }
+    if liking == favorite_liking { favorite_of |= crew_of(player) }
   }
 
-  launchers = if game.access == :free { @crew(group.hours.keys()) } else { @crew(game.owners) }
   party_sizes = game.party_sizes.map(size => Int(size))
-  Offer { name, minutes: game.minutes, party_sizes, fans, willing, launchers }
+  var sizes: Sizes = 0, pair_sizes: Sizes = 0
+  for size in party_sizes { sizes |= sizes_of(size) }
+  for size in party_sizes { pair_sizes |= sizes << size }
+  Offer {
+    name,
+    minutes: game.minutes,
+    party_sizes,
+    sizes,
+    pair_sizes,
+    fans,
+    willing,
+    listed_by,
+    favorite_of,
+    launchers: if game.access == :free { @crew(group.hours.keys()) } else { @crew(game.owners) },
+  }
 }
 
 // Its fans who have time for a match. `rooms` is how long each player has.
@@ -123,8 +163,13 @@ fn Offer.able_crew(self, rooms: [Int]) -> Crew {
 }
 
 // Whether some of these players could make a party.
-fn Offer.has_a_party(self, able: Crew) -> Bool {
-  (able & @launchers) != 0 and @party_sizes.any(size => size <= able.count_ones())
+fn Offer.has_a_party(self, able: Crew) -> Bool { @could_seat(able) != 0 }
+
+// Those of them who could be in one. A party of one is only for someone who can launch the game.
+fn Offer.could_seat(self, able: Crew) -> Crew {
+  if (able & @launchers) == 0 { return 0 }
+  largest = largest_size(@sizes, 1, able.count_ones()) else return 0
+  if largest == 1 { able & @launchers } else { able }
 }
 
 // Returns none if they'd rather sit out.

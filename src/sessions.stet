@@ -12,7 +12,7 @@ data Request {
   name: Name,
   offer: Int,
   minutes: Int,
-  regulars: List<Regular>,
+  regulars: List<Regular>,  // with the best right to a seat first
   keen: Crew,
   not_before: Int,  // when its last session stops being tonight's
 }
@@ -30,9 +30,15 @@ fn Problem.requests_in(self, group: Group) -> List<Request> {
     )
     if keen == 0 { continue }
     offer = group.games.position(campaign.game) else panic("a campaign's game can't be removed")
-    regulars = campaign.regulars.map(regular => Regular {
+    var regulars = campaign.regulars.map(regular => Regular {
       player: @attendees.find_where(it => it.name == regular and would_play(group, name, regular)),
       excused_until: campaign.permissions.get(regular).map(until => (until - @as_of) / 1m),
+    })
+
+    regulars.sort_by(regular => {
+      player = regular.player else return (0, 0, -1)
+      SatOut { since_last_match, recently } = group.players[@attendees[player].name].sat_out
+      (-since_last_match, -recently, player)
     })
 
     var not_before = 0
@@ -84,22 +90,27 @@ fn Draft.session_at(self, problem: Problem, index: Int, starts: Int) -> Slot? {
   Slot { offer: request.offer, request: index, crew, starts, ends: starts + request.minutes }
 }
 
-// The regulars that a session at this time would need, and the others who could come, with the best
-// right to a seat first. Returns none if one that it needs can't.
+// The regulars that a session at this time would need, and in order the others who could come.
+// Returns none if one that it needs can't.
 fn Draft.regulars_at(self, problem: Problem, request: Request, starts: Int) -> (Crew, List<Int>)? {
   ends = starts + request.minutes
-  var needed: Crew = 0, spare = List<Int>()
+  var busy: Crew = 0, needed: Crew = 0, spare = List<Int>()
+  for slot in @reserved {
+    if slot.starts < ends and starts < slot.ends { busy |= slot.crew }
+  }
+
   for regular in request.regulars {
     is_excused = regular.excused_until is some(until) and ends <= until
-    if regular.player is some(player) and @room_at(problem, player, starts) >= request.minutes {
+    if regular.player is some(player)
+        and not includes(busy, player)
+        and @statuses[player].free_at <= starts
+        and ends <= problem.attendees[player].online_until(starts) {
       if is_excused { spare.push(player) } else { needed |= crew_of(player) }
     } else if not is_excused {
       return none
     }
   }
 
-  spare.sort()
-  spare.sort_with((one, other) => @statuses[one].sat_out.outranks(@statuses[other].sat_out))
   (needed, spare)
 }
 
@@ -119,7 +130,7 @@ fn largest_crew(offer: Offer, keen: Crew, needed: Crew, spare: [Int]) -> Crew? {
   }
 
   available = crew.count_ones() + spare.count(player => not includes(crew, player))
-  size = try offer.party_sizes.filter(allowed => crew.count_ones() <= allowed <= available).max()
+  size = try largest_size(offer.sizes, crew.count_ones(), available)
   for player in spare {
     if crew.count_ones() < size { crew |= crew_of(player) }
   }

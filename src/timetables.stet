@@ -137,7 +137,7 @@ fn Draft.placed(
 
 // It takes as few spare regulars as it can, and first those whom the other sessions leave free.
 fn Draft.small_session(
-  self,
+  edit self,
   problem: Problem,
   timetable: Timetable,
   index: Int,
@@ -156,6 +156,7 @@ fn Draft.small_session(
 
   spare = able.filter(it => not includes(barred, it)).sorted_by(it => includes(busy, it))
   for count in max(fewest - needed.count_ones(), 0)..=spare.size {
+    @work += spare.size
     crew = largest_crew(problem.offers[offer], keen, needed, spare[..count]) else continue
     if crew.count_ones() >= fewest { return Slot { ..slot, crew, starts, ends: starts + minutes } }
   }

@@ -26,7 +26,7 @@ fn Draft.settle_a_toss_up(edit self, problem: Problem) -> Bool {
 // Whether this player could take the holder's seat, and would like it no less.
 fn Draft.suits_as_well(self, problem: Problem, slot: Slot, player: Int, holder: Int) -> Bool {
   offer = problem.offers[slot.offer]
-  @can_join(player, offer)
+  includes(@free_for(problem, slot.offer), player)
     and offer.allows(slot.crew ^ crew_of(holder) ^ crew_of(player))
     and offer.liking_of(player) >= offer.liking_of(holder)
 }
@@ -47,8 +47,6 @@ fn Draft.has_another_game(
   offers =
     problem.offers_for([player]).filter(it => not includes(problem.offers[it].willing, holder))
   not offers.is_empty() and @openings(problem, offers).any(it => {
-    it.starts < before
-      and includes(it.able, player)
-      and problem.offers[it.offer].has_a_party(it.able & ~@seated)
+    it.starts < before and it.could_seat(problem, player, without: @seated)
   })
 }

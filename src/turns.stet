@@ -3,7 +3,12 @@
 part of planner
 
 // What one of the round's parties could play instead, so as to seat a player who's owed a turn.
-data Regrouping { party: Int, player: Int, slots: List<Slot> }
+data Regrouping {
+  party: Int,
+  player: Int,
+  offer: Int,
+  crews: (Crew, Crew),  // The second is empty unless the party splits.
+}
 
 // Makes the regrouping that seats the most players, and then is liked best. Returns false if nobody
 // is owed a turn. Each time a seat is added or moves up the line, so that can't go on forever.
@@ -11,16 +16,22 @@ fn Draft.change_a_game(edit self, problem: Problem) -> Bool {
   regroupings = @regroupings(problem)
   best = regroupings.max_by(regrouping => @gain(problem, regrouping)) else return false
   @seated ^= @round.remove(best.party).crew
-  for slot in best.slots { @add_party(slot) }
+  ends = @now + problem.offers[best.offer].minutes
+  for crew in [best.crews.0, best.crews.1] {
+    if crew != 0 {
+      @add_party(Slot { offer: best.offer, crew, starts: @now, ends })
+    }
+  }
+
   true
 }
 
 // In seats, and then in liking.
 fn Draft.gain(self, problem: Problem, regrouping: Regrouping) -> (Int, Int) {
-  (given_up, slots) = (@round[regrouping.party], regrouping.slots)
+  (given_up, crew) = (@round[regrouping.party], regrouping.crews.0 | regrouping.crews.1)
   (
-    slots.sum(slot => slot.crew.count_ones()) - given_up.crew.count_ones(),
-    slots.sum(slot => @liking_of(problem, slot)) - @liking_of(problem, given_up),
+    crew.count_ones() - given_up.crew.count_ones(),
+    @liking(problem, regrouping.offer, crew) - @liking(problem, given_up.offer, given_up.crew),
   )
 }
 
@@ -42,19 +53,16 @@ fn Draft.has_lost_a_turn_by(self, time: Int) -> Bool {
 fn Draft.owes_a_turn(self) -> Bool { @statuses.any(status => status.due_by is not none) }
 
 // One for each party, player and game that has any.
-fn Draft.regroupings(self, problem: Problem) -> List<Regrouping> {
+fn Draft.regroupings(edit self, problem: Problem) -> List<Regrouping> {
   var found = List<Regrouping>()
   challenges = @challenges(problem)
+  @work += challenges.size * problem.offers.size
   if challenges.is_empty() { return found }
-  rooms = @rooms()
   for index, offer in problem.offers {
-    able = offer.able_crew(rooms)
     for challenge in challenges {
       Challenge { party, player, behind } = challenge
-      crews = offer.reseat(@round[party].crew | crew_of(player), able, behind) else continue
-      slots =
-        crews.map(crew => Slot { offer: index, crew, starts: @now, ends: @now + offer.minutes })
-      found.push(Regrouping { party, player, slots })
+      crews = offer.reseat(@round[party].crew | crew_of(player), @able[index], behind) else continue
+      found.push(Regrouping { party, player, offer: index, crews })
     }
   }
 
@@ -81,34 +89,31 @@ fn Draft.challenges(self, problem: Problem) -> List<Challenge> {
 
 // Seats everyone as one party or two, or else all but one of those `behind`, the earlier the
 // better.
-fn Offer.reseat(self, everyone: Crew, able: Crew, behind: [Int]) -> List<Crew>? {
+fn Offer.reseat(self, everyone: Crew, able: Crew, behind: [Int]) -> (Crew, Crew)? {
   unable = everyone & ~able
   if unable.count_ones() > 1 { return none }
   if unable == 0 {
-    if @allows(everyone) { return [everyone] }
-    if @split(everyone) is some(half) { return [half, everyone ^ half] }
+    if @allows(everyone) { return (everyone, 0) }
+    if @split(everyone) is some(half) { return (half, everyone ^ half) }
   }
 
+  if not has_size(@sizes, everyone.count_ones() - 1) or (everyone & @launchers) == 0 { return none }
   for holder in behind {
     crew = everyone ^ crew_of(holder)
-    if (crew & unable) == 0 and @allows(crew) { return [crew] }
+    if (crew & unable) == 0 and @allows(crew) { return (crew, 0) }
   }
 
   none
 }
 
 fn Offer.allows(self, crew: Crew) -> Bool {
-  (crew & @launchers) != 0 and @party_sizes.has(crew.count_ones())
+  (crew & @launchers) != 0 and has_size(@sizes, crew.count_ones())
 }
 
 // Returns one of two parties that these players could make. Each needs a launcher of its own.
 fn Offer.split(self, everyone: Crew) -> Crew? {
-  [first, second, ..] = players_in(everyone & @launchers) else return none
-  size = try @party_sizes.first_where(it => @party_sizes.has(everyone.count_ones() - it))
-  var half = crew_of(first)
-  for player in players_in(everyone ^ crew_of(second)) {
-    if half.count_ones() < size { half |= crew_of(player) }
-  }
-
-  half
+  (launchers, total) = (everyone & @launchers, everyone.count_ones())
+  if launchers.count_ones() < 2 or not has_size(@pair_sizes, total) { return none }
+  size = try @party_sizes.first_where(it => it < total and has_size(@sizes, total - it))
+  first_of(launchers, 1) | first_of(everyone ^ first_of(launchers, 2), size - 1)
 }

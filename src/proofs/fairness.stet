@@ -4,9 +4,18 @@ part of fairness
 spec fn Roster.describes(self, group: Group) -> Bool {
   @timeline.fits(group)
     and @attendees.size == group.hours.size
-    and every player in 0..@attendees.size {
+    and (every player in 0..@attendees.size {
       @attendees[player].describes(group, @timeline, group.hours.key_at(player))
-    }
+    })
+    and @seatings.size == group.games.size
+    and every game in 0..@seatings.size { @seatings[game].describes(group.games.value_at(game)) }
+}
+
+spec fn Seating.describes(self, game: Game) -> Bool {
+  every size: Int {
+    @fits_one(size) == fair_rules.allows(game, size)
+      and @fits_two(size) == any half in game.party_sizes { fair_rules.allows(game, size - half) }
+  }
 }
 
 spec fn Attendee.describes(self, group: Group, timeline: Timeline, name: Name) -> Bool {
