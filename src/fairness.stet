@@ -221,6 +221,8 @@ fn Roster.could_join(self, group: Group, challenge: Challenge, index: Int) -> Bo
 
   Challenge { party, player, starts, .. } = challenge
   (game, size) = (group.games.value_at(index), party.size + 1)
+  prove @seatings[index].fits_two(size)
+    == any half in game.party_sizes { fair_rules.allows(game, size - half) }
   fits_one = @seatings[index].fits_one(size)
   if not fits_one and not @seatings[index].fits_two(size) { return false }
   if not @can_play(group, player, index, starts) { return false }

@@ -15,21 +15,26 @@ pub fn refresh(edit group: Group, time: Moment) {
   claim group.as_of == time.round_down(1m)
   claim evening.has_only_aged(old group, group)
 
-  if not carry_forward(edit group, time) { replan(edit group) }
+  is_as_booked = advance(edit group, time)
+  keep_or_replan(edit group, is_as_booked)
 }
 
 // Brings all but the plan up to the present minute, and returns whether the plan still stands.
 pub fn carry_forward(edit group: Group, time: Moment) -> Bool {
   claim if result { has_sound_plan(group) and has_fair_plan(group) }
-  claim group.as_of == time.round_down(1m) and group.plan == (old group).plan
-  claim evening.has_only_aged(old group, group)
 
+  is_as_booked = advance(edit group, time)
+  stands(group, is_as_booked)
+}
+
+// Returns whether the time has passed as booked, with no match's expected end having moved.
+fn advance(edit group: Group, time: Moment) -> Bool {
   now = time.round_down(1m)
   has_an_end_moved =
     group.playing.any((_, it) => it.expected_end(now) != it.expected_end(group.as_of))
   is_set_back = now < group.as_of
   evening.catch_up(edit group, time)
-  not has_an_end_moved and not is_set_back and has_good_plan(group)
+  not has_an_end_moved and not is_set_back
 }
 
 // Every change ends with this.
@@ -37,15 +42,20 @@ pub fn revise(edit group: Group, before: Group) {
   claim has_sound_plan(group) and has_fair_plan(group)
   claim identical(group, Group { ..old group, plan: group.plan })
 
-  if not (goes_as_booked(before, group) and has_good_plan(group)) { replan(edit group) }
+  keep_or_replan(edit group, is_as_booked: goes_as_booked(before, group))
+}
+
+fn keep_or_replan(edit group: Group, is_as_booked: Bool) {
+  claim has_sound_plan(group) and has_fair_plan(group)
+  claim identical(group, Group { ..old group, plan: group.plan })
+
+  if not stands(group, is_as_booked) { replan(edit group) }
 }
 
 // A booking whose time has passed without its starting makes the plan unsound, and a plan that an
 // earlier version saved may be unfair.
-fn has_good_plan(group: Group) -> Bool {
-  claim result == (has_sound_plan(group) and has_fair_plan(group))
-
-  plan_rules.is_sound(group) and fairness.is_fair(group)
+fn stands(group: Group, is_as_booked: Bool) -> Bool {
+  is_as_booked and plan_rules.is_sound(group) and fairness.is_fair(group)
 }
 
 fn replan(edit group: Group) {
