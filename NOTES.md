@@ -1,7 +1,7 @@
 # Notes
 
 ## Open questions about the spec
-- Which gives way, when rule 15 takes too long to work out for rule 16? For now it's rule 15. It takes many regulars who are in several campaigns and have given permission, so that there are very many ways to share them out. In random evenings that were built that way, a session was missed in about one in a thousand with 24 players, and in none with up to 10.
+- Rule 15 can take so long to work out that it would break rule 16. Which should give way? For now the search for a session gives up, so rule 16 wins. That takes many regulars who are in several campaigns and have given permission, so that there are very many ways to share them out. In random evenings that were built that way, a session was missed in about one in a thousand with 24 players, and in none with up to 12.
 
 ## Rules that must always hold
 1. My party has a number of players that the game allows.
@@ -25,7 +25,7 @@
 **Planning**
 - Time is kept in whole minutes. A match's `minutes` include any pause before the next.
 - A seat goes to whoever has sat out longest since their last match, and then to whoever has sat out most in all. Someone who's due at a campaign session before the match would end can't take it.
-- Of two with the same right to a seat, it goes to the one who likes the game better, then to the earlier hard stop, and only then by the order in which they entered their hours. But one who could play another game before the match ends, which the other can't, may be left for that. A session's spare seats go in the same way, but for the liking.
+- A seat that time sat out and favorites leave a toss-up goes to the earlier hard stop, and only then by the order in which hours were entered. So does a session's last seat. It isn't a toss-up if one of the two could start another game before the match ends, which the other couldn't play.
 - Someone who has a better right to a seat than a player of a planned ordinary match, at its start, isn't left idle for all of it if any one game could then seat them in that player's place, or with the whole party as one party or two. That game may have any length, but has to respect party sizes, access, hours, `nothing_else`, `campaigns_only` and the sessions that are booked for those players.
 - If it takes players from several parties to seat someone, they merge. That's done once that player has sat out for as long as a match that's about to start, and longer than anyone who's starting one. Those who are needed then start nothing that would be in the way. It's put off if friends would wait for nothing, or if rule 6 would give one of them a seat meanwhile. So rule 6 wins over rule 8, on rare evenings to the end.
 - Where that leaves a choice, favorites are weighed against seats, and can win. Even if another game could seat five, four may play their favorite when the fifth has no better right to a seat, or gets another match before theirs ends. So friends who all own a game take turns at it.
@@ -34,7 +34,7 @@
 - A player may be booked for any game that they have access to, unless they say `nothing_else`.
 - Each game says what access to it takes: a copy for every player, one copy in the party, or nothing.
 - A campaign is booked ahead of ordinary matches, if one of the session's players asked for it and its last session will have been over for 12 hours. It has no guests, and waits for a regular who has given permission but can make it later.
-- Where campaigns compete for a player, the one that more regulars asked for comes first. But they're put in another order if that fits in another session or regular, and costs none of them a session or a player. One that's left out only has to spare those that as many or more asked for, and a cost is then a session, or having fewer players in it. With over five campaigns, not every order is tried.
+- Where campaigns compete for a player, the one that more regulars asked for comes first. But they're put in another order if that fits in another session or regular, and costs none of them a session or a player. To fit in one that's left out, those that fewer asked for may lose either. In rule 15, a cost is a lost session or a smaller party, and not another time. With over five campaigns, not every order is tried.
 - A regular's permission lasts until a time that they choose, or until they take it back. The whole session has to be planned to end by then.
 - A plan stands while matches start and end as booked, and its seats and turns are still fair. A match that's under way is no longer judged. A booking that nobody starts slides later, or is replaced.
 - A read that calls for a new plan saves it before showing it. If it can't, as when the disk is full, it fails as a change would. So `GET /tonight` is logged as a change is, and has no `HEAD`.

@@ -50,7 +50,7 @@ These are under `/groups/:id`, which is 404 to outsiders. A name has up to 32 of
 | `PUT`, `DELETE /tonight/my-break` | `from`, `until` | Sets or removes your one break |
 | `PUT /tonight/missing/:name` | | Reports that someone isn't here |
 | `POST /tonight/here` | | Ends a report about you or a break that has begun, or begins your hours up to 60 minutes early |
-| `GET /tonight` | | Shows what's `playing`, the `plan`, what was `played`, and the `players` with their minutes sat out, and any `break` or `reported_missing_by` |
+| `GET /tonight` | | Shows what's `playing`, the `plan`, what was `played`, and the `players` with their minutes sat out, and any `break` or `reported_missing_by`. If that calls for a new plan, it's saved first |
 | `POST /tonight/matches` | `game`, `players`, and for a session `campaign` | Starts a match now, and returns its `id` |
 | `PUT /tonight/matches/:id/end` | `ends` | Reports an overrun |
 | `POST /tonight/matches/:id/finish` | | Ends the match now |
@@ -104,6 +104,7 @@ That an account is in at most 50 groups is checked on every change, and isn't pr
 - Rounding to minutes never adds to the hours that you enter, or takes from your break.
 - A report changes nothing but who's reported, and the first reporter's name stays. Saying that you're here is never refused while you're reported, ends the report, and keeps your hard stop and wishes. Starting a match ends its players' reports.
 - You can leave a match exactly when you're in it, it isn't a campaign's session, and leaving doesn't cost those who stay an allowed number of players or their access to the game. It then loses just you, keeps its id, start and end, and is only over if you were its last player. Leaving changes no other match under way and nobody's hours, wishes or break, and a refusal changes nothing.
+- The guess at an overdue match's end is the one above. That `ends` and `kept_late` show it is only tested.
 - Time doesn't add to your minutes sat out while you're missing. For a break, that's proved only of the time between two changes to the group that both fall within it. The rest of a break is only tested.
 
 ### Only tested
@@ -112,6 +113,9 @@ That an account is in at most 50 groups is checked on every change, and isn't pr
 - That if up to five campaigns can all be played with all their regulars, they are. Random evenings are built around such a timetable.
 - That with up to five campaigns, one is only left out if booking it would cost a session or a player to one that as many or more regulars asked for. Random evenings of seven players test that against a model that tries every time and every party. In a large group with many permissions the search can give up first, as NOTES.md says.
 - That no campaign is left out which would fit beside the booked sessions, that the time sat out is counted rightly as matches really start, overrun and end and players come and go, and that a plan stands while the evening goes as booked. Random evenings of six players, who in some leave matches early, test those against a slow model, which also has to agree with the check of fairness.
+- That a plan which anyone has been shown stands, also over a restart, until something changes, a match is missed or an overrun's guess moves. Random evenings are read through the server to test that.
+- That an ordinary match's seat that's a toss-up goes to the earlier hard stop, and that the order of entry changes nothing if no two hard stops are the same. Random evenings of six players test those, and examples test a session's seats and a player who has another game to turn to.
+- That no request is refused for being slow to plan. Random hard evenings at the limits have to be planned within a count of steps, and scripts run the slowest kinds on the built server. The slowest plan that a search found took 0.1 to 0.2 s. A change may make two, and is refused after a second of CPU time, so a much slower machine could still refuse one.
 - That parties merge for someone whom no one party has room for, which is the rest of rule 8 in NOTES.md. In random evenings with a free game that could seat them, they never wait for three matches' time. If only some can play that game, a merge can fall through, and on rare evenings they get no match at all.
 - When a report, a break or an early arrival is refused, what else ends a report or a break, and who is `kept_late`, by examples.
 - Which refusal a leaver gets, what becomes of their wait for a seat, and what `played` then lists, by examples.
